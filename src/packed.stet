@@ -1,0 +1,68 @@
+// Packed decimal: sixteen digits in one 64-bit word, four bits each, so that 1905 is 0x1905.
+// A digit's place counts from the right, starting at 0. Moving digits about, as a typing slip
+// does, then takes a few masks and shifts, and no division.
+
+pub const max_digits = 16
+pub const max_value = 9_999_999_999_999_999
+
+pub type Digits = u64 where is_decimal(it)
+pub type Digit = Int where 0 <= it <= 9
+pub type DigitCount = Int where 0 <= it <= max_digits
+pub type Place = Int where 0 <= it < max_digits
+
+// The place of the right-hand digit of two neighbors.
+pub type PairPlace = Int where 0 <= it < max_digits - 1
+
+// A group of four bits is over 9 if it has the 8 bit, and the 4 bit or the 2 bit.
+pub fn is_decimal(word: u64) -> Bool {
+  (word >> 3) & ((word >> 2) | (word >> 1)) & 0x1111_1111_1111_1111 == 0
+}
+
+pub fn digit(digits: Digits, place: Place) -> Digit { Int((digits >> (4 * place)) & 0xf) }
+
+// Returns the number of digits, without leading zeros.
+pub fn width(digits: Digits) -> DigitCount { (digits.bit_width() + 3) / 4 }
+
+// Returns the number that the digits spell. Each step joins neighboring groups across the whole
+// word at once: into twos, fours, eights and then all sixteen.
+pub fn value(digits: Digits) -> Int {
+  twos = digits - 6 * ((digits >> 4) & 0x0f0f_0f0f_0f0f_0f0f)
+  fours = twos - (0x100 - 100) * ((twos >> 8) & 0x00ff_00ff_00ff_00ff)
+  eights = fours - (0x1_0000 - 10_000) * ((fours >> 16) & 0x0000_ffff_0000_ffff)
+  Int(eights >> 32) * 100_000_000 + Int(eights & 0xffff_ffff)
+}
+
+// Adds a digit on the right. Returns none if there's no room.
+pub fn append(digits: Digits, last: Digit) -> Digits? { (try shift_left(digits, 1)) | u64(last) }
+
+// Adds zeros on the right. Returns none if there's no room.
+pub fn shift_left(digits: Digits, count: Place) -> Digits? {
+  if width(digits) + count > max_digits { return none }
+  digits << (4 * count)
+}
+
+// Drops zeros on the right. Returns none if there aren't that many.
+pub fn shift_right(digits: Digits, count: Place) -> Digits? {
+  if digits & mask_below(count) != 0 { return none }
+  digits >> (4 * count)
+}
+
+// Exchanges the digit at a place with the one on its left.
+pub fn swap_pair(digits: Digits, place: PairPlace) -> Digits {
+  differing = (digits ^ (digits >> 4)) & (u64(0xf) << (4 * place))
+  digits ^ differing ^ (differing << 4)
+}
+
+// Removes a digit, and closes the gap by moving the digits on its left down.
+pub fn remove_closing_from_left(digits: Digits, place: Place) -> Digits {
+  below = mask_below(place)
+  ((digits >> 4) & ~below) | (digits & below)
+}
+
+// Removes a digit, and closes the gap by moving the digits on its right up, with a zero after them.
+pub fn remove_closing_from_right(digits: Digits, place: Place) -> Digits {
+  below = mask_below(place)
+  (digits & (~below <<% 4)) | ((digits & below) << 4)
+}
+
+fn mask_below(place: Place) -> u64 { (u64(1) << (4 * place)) - 1 }
