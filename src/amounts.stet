@@ -1,0 +1,83 @@
+// Reads and writes amounts, such as -1,204.50.
+import ./packed { DigitCount, Digits }
+
+// An amount doesn't hold its point, since that's in the same place all the way down a column.
+pub data Amount { digits: Digits, is_negative: Bool }
+
+// An amount as it was typed, with the number of digits after its point.
+pub data Typed { amount: Amount, decimals: DigitCount }
+
+pub table Problem | message: Str {
+  not_an_amount   | "expected one amount, such as 1,204.50 or -8.10"
+  misplaced_comma | "a comma can only separate thousands, as in 1,204.50"
+  too_many_digits | "an amount can have at most 16 digits, including its decimal places"
+}
+
+// Returns the amount in units of its last place, which is usually cents.
+pub fn Amount.value(self) -> Int {
+  if @is_negative { -packed.value(@digits) } else { packed.value(@digits) }
+}
+
+pub fn parse(text: [u8]) -> Typed fails Problem {
+  (is_negative, unsigned) = split_sign(text.trim())
+  (whole, after_point) = unsigned.cut('.')
+  fraction = after_point else ""
+  if whole.is_empty() and fraction.is_empty() { fail :not_an_amount }
+
+  var digits: Digits = 0
+  for byte in whole {
+    if byte != ',' { digits = append_byte(digits, byte) }
+  }
+
+  if whole.has(',') and not is_grouped_in_threes(whole) { fail :misplaced_comma }
+  for byte in fraction { digits = append_byte(digits, byte) }
+  decimals = DigitCount.of(fraction.size) else fail :too_many_digits
+  Typed { amount: Amount { digits, is_negative }, decimals }
+}
+
+// Bookkeepers also write a negative amount in parentheses.
+fn split_sign(text: [u8]) -> (Bool, [u8]) {
+  if text.strip_prefix("-") is some(rest) { return (true, rest) }
+  if text.strip_prefix("(")?.strip_suffix(")") is some(inside) { return (true, inside) }
+  (false, text.strip_prefix("+") else text)
+}
+
+fn append_byte(digits: Digits, byte: u8) -> Digits fails Problem {
+  if byte == ',' { fail :misplaced_comma }
+  if not byte.is_digit() { fail :not_an_amount }
+  packed.append(digits, Int(byte - '0')) else fail :too_many_digits
+}
+
+// This is strict so that a decimal comma, as in 12,50 or 0,125, isn't read as a larger amount.
+fn is_grouped_in_threes(whole: [u8]) -> Bool {
+  for at, byte in whole {
+    if (byte == ',') != ((whole.size - at) % 4 == 0) { return false }
+  }
+
+  not whole.starts_with(",") and not whole.starts_with("0")
+}
+
+// Pads the amount with zeros to that many decimal places. Returns none if they don't fit.
+pub fn Typed.with_decimals(self, decimals: DigitCount) -> Amount? {
+  require decimals >= @decimals
+
+  var digits = @amount.digits
+  for _ in @decimals..decimals { digits = try packed.append(digits, 0) }
+  Amount { ..@amount, digits }
+}
+
+// Appends a value, in units of its last place. It's an i128 because a total can outgrow an Int.
+pub fn write(edit out: Text, value: i128, decimals: DigitCount) {
+  require decimals > 0
+
+  digits = value.abs().text().pad_start(decimals + 1, '0')
+  point = digits.size - decimals
+  if value < 0 { out.push('-') }
+  for at in 0..point {
+    if at > 0 and (point - at) % 3 == 0 { out.push(',') }
+    out.push(digits[at])
+  }
+
+  out.push('.')
+  out.add(digits[point..])
+}
