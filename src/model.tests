@@ -1,0 +1,95 @@
+// A slow, plain model of the slips, which edits text as a typist would. It calls none of the
+// program's code. Amounts are in units of their last decimal place.
+
+// Generated amounts use few digits, so that doubles, zeros and coincidences are common.
+pub table Key | digit: Int {
+  zero        | 0
+  one         | 1
+  two         | 2
+  five        | 5
+  nine        | 9
+}
+
+pub data Sample { keys: List<Key>, is_negative: Bool }
+
+pub type Decimals = Int where 2 <= it <= 4
+
+pub fn Sample.value(self, max_size: Size = 16) -> Int {
+  var number = 0
+  for key in @keys.first_items(max_size) { number = number * 10 + key.digit }
+  if @is_negative { -number } else { number }
+}
+
+pub fn text_of(amount: Int, decimals: Int) -> Text {
+  digits = amount.abs().zero_pad(decimals + 1)
+  point = digits.size - decimals
+  whole = digits[..point].to_int() else panic("these are digits")
+  "{if amount < 0 { "-" } else { "" }}{whole.with_commas()}.{digits[point..]}"
+}
+
+// Returns every way to mistype the right amount, as the slip's name and the amount that results.
+pub fn mistypings(right: Int, decimals: Int) -> List<(Text, Int)> {
+  digits = right.abs().zero_pad(decimals + 1)
+  var typings = List<(Text, Text)>()
+  for at in 0..digits.size { typings.push(("swapped pair", swapped("0{digits}", at))) }
+  for count in 1..=16 {
+    zeros = "0".repeat(count)
+    typings.push(("shifted point", digits + zeros))
+    if digits.strip_suffix(zeros) is some(rest) { typings.push(("shifted point", rest)) }
+  }
+
+  for at in 0..digits.size {
+    doubled = digits[..at + 1] + digits[at..]
+    typings.push(("doubled digit", doubled))
+    if at >= digits.size - decimals and doubled.strip_suffix("0") is some(rest) {
+      typings.push(("doubled digit", rest))
+    }
+  }
+
+  var results = List<(Text, Int)>()
+  for (name, typing) in typings {
+    size = number_of(typing) else continue
+    results.push((name, size * right.sign()))
+  }
+
+  results.push(("reversed sign", -right))
+  results.filter(((_, typed)) => typed != right)
+}
+
+// Returns the names of the slips that turn the right amount into the typed one.
+pub fn slips_between(right: Int, typed: Int, decimals: Int) -> List<Text> {
+  var names = List<Text>()
+  if right.abs() >= 10.pow(16) { return names }
+  for (name, result) in mistypings(right, decimals) {
+    if result == typed { names.push_unique(name) }
+  }
+
+  names
+}
+
+// Returns, in order, the amounts that one slip turns into the typed one. It guesses widely, and
+// keeps the guesses that work.
+pub fn corrections(typed: Int, decimals: Int) -> List<Int> {
+  digits = typed.abs().zero_pad(decimals + 1)
+  var guesses = List<Text>()
+  for at in 0..digits.size {
+    without = digits[..at] + digits[at + 1..]
+    guesses.extend([swapped("0{digits}", at), without, without + "0", copy digits[..at]])
+  }
+
+  for count in 1..=16 { guesses.push(digits + "0".repeat(count)) }
+  var candidates = guesses.filter_map(guess => number_of(guess)).map(size => size * typed.sign())
+  candidates.push(-typed)
+  candidates.sort()
+  candidates.dedup()
+  candidates.filter(right => not slips_between(right, typed, decimals).is_empty())
+}
+
+fn swapped(digits: Str, at: Int) -> Text {
+  "{digits[..at]}{digits[at + 1..at + 2]}{digits[at..at + 1]}{digits[at + 2..]}"
+}
+
+fn number_of(digits: Str) -> Int? {
+  number = try digits.to_int()
+  if number < 10.pow(16) { number } else { none }
+}

@@ -1,0 +1,54 @@
+// The kinds of typing slip, and how to undo each of them.
+import ./amounts { Amount }
+import ./packed { DigitCount, max_digits }
+
+pub table Kind  | label: Str {
+  swapped_pair  | "swapped pair"
+  shifted_point | "shifted point"
+  doubled_digit | "doubled digit"
+  reversed_sign | "reversed sign"
+}
+
+// Calls visit with each other amount that one slip would have turned into the typed one. An amount
+// may come up more than once, as 9.00 does for 0.90.
+pub inline fn each_correction(typed: Amount, decimals: DigitCount, visit: fn(Kind, Amount)) {
+  digits = typed.digits
+  if digits == 0 { return }
+  width = packed.width(digits)
+
+  // The first digit can swap with a zero in front of it, since 50.25 typed as 05.25 reads as 5.25.
+  for place in 0..min(width, max_digits - 1) {
+    swapped = packed.swap_pair(digits, place)
+    if swapped != digits { visit(:swapped_pair, Amount { ..typed, digits: swapped }) }
+  }
+
+  for count in 1..max_digits {
+    larger = packed.shift_left(digits, count) else break
+    visit(:shifted_point, Amount { ..typed, digits: larger })
+  }
+
+  for count in 1..max_digits {
+    smaller = packed.shift_right(digits, count) else break
+    visit(:shifted_point, Amount { ..typed, digits: smaller })
+  }
+
+  for place in 0..width - 1 {
+    if packed.digit(digits, place) != packed.digit(digits, place + 1) { continue }
+
+    // The extra digit pushed those before it to the left: 12.50 became 122.50, or 125.50 on an
+    // adding machine, which places the point itself.
+    visit(:doubled_digit, Amount {
+      ..typed,
+      digits: packed.remove_closing_from_left(digits, place),
+    })
+  }
+
+  // After a point that was typed, it pushed the rest to the right instead: 12.5 became 12.55.
+  for place in 0..decimals - 1 {
+    if packed.digit(digits, place) != packed.digit(digits, place + 1) { continue }
+    shorter = packed.remove_closing_from_right(digits, place)
+    if shorter != digits { visit(:doubled_digit, Amount { ..typed, digits: shorter }) }
+  }
+
+  visit(:reversed_sign, Amount { ..typed, is_negative: not typed.is_negative })
+}

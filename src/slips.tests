@@ -1,0 +1,48 @@
+import ./model { Decimals, Sample }
+
+fn amount_of(value: Int) -> Amount { amounts.parse("{value}").amount }
+
+fn corrections_of(typed: Int, decimals: DigitCount = 2) -> List<(Int, Text)> {
+  var found = List<(Int, Text)>()
+  each_correction(amount_of(typed), decimals, (kind, right) => {
+    found.push_unique((right.value(), copy kind.label))
+  })
+
+  found.sorted()
+}
+
+fn model_corrections_of(typed: Int, decimals: Int) -> List<(Int, Text)> {
+  model.corrections(typed, decimals)
+    .flat_map(right => model.slips_between(right, typed, decimals).map(name => (right, copy name)))
+    .sorted()
+}
+
+test "each kind of slip, worked by hand" {
+  expect corrections_of(19_05).has((10_95, "swapped pair"))
+  expect corrections_of(5_25).has((50_25, "swapped pair"))
+  expect corrections_of(-1250_00).has((-12_50, "shifted point"))
+  expect corrections_of(1_25).has((12_50, "shifted point"))
+  expect corrections_of(each(112_50, 122_50, 125_50, 12_55)).has((12_50, "doubled digit"))
+  expect corrections_of(12_334, decimals: 3).has((12_340, "doubled digit"))
+  expect corrections_of(4_05).has((-4_05, "reversed sign"))
+  expect corrections_of(0).is_empty()
+}
+
+test "the corrections are the model's" (typed: Sample, decimals: Decimals) {
+  expect corrections_of(typed.value(), decimals) == model_corrections_of(typed.value(), decimals)
+}
+
+test "the corrections are the model's for the longest amounts" {
+  typed =
+    each(packed.max_value, -1_234_567_890_123_456, 1_100_000_000_000_000, 998_877_665_544_332, 1)
+  decimals = each(2, 15, 16)
+  expect corrections_of(typed, decimals) == model_corrections_of(typed, decimals)
+}
+
+test "every mistyping of an amount up to 20.00 can be undone" {
+  for right in 0..=20_00 {
+    for (name, typed) in model.mistypings(right, 2) {
+      expect corrections_of(typed).has((right, name))
+    }
+  }
+}
