@@ -22,11 +22,32 @@ test "a column that's right, from a file or standard input" with scenarios {
   })
 }
 
+test "a column that's off by 8.10" with scenarios {
+  with_tool(() => {
+    expect run_command("276.50", input: receipts + "9.00\n4.05\n") == CommandResult {
+      stdout: """
+        The total of 5 amounts is 284.60, which is 8.10 more than the expected 276.50.
+
+        3 single slips would explain it:
+          line 2: 19.05 -> 10.95 (swapped pair)
+          line 5: 9.00 -> 0.90 (swapped pair or shifted point or doubled digit)
+          line 6: 4.05 -> -4.05 (reversed sign)
+
+        """,
+    }
+  })
+}
+
 test "a difference that nothing explains" with scenarios {
   with_tool(() => {
     expect run_command("1,000 receipts") == CommandResult {
       exit_code: 1,
-      stdout: "The total of 3 amounts is 271.55, which is 728.45 less than the expected 1,000.00.\n",
+      stdout: """
+        The total of 3 amounts is 271.55, which is 728.45 less than the expected 1,000.00.
+
+        No single slip would explain it.
+
+        """,
     }
   })
 }

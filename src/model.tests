@@ -27,6 +27,23 @@ pub fn text_of(amount: Int, decimals: Int) -> Text {
   "{if amount < 0 { "-" } else { "" }}{whole.with_commas()}.{digits[point..]}"
 }
 
+// Returns the lines that suggest a single slip. An amount's line is its position, from 1.
+pub fn single_lines(column: [Int], expected: Int, decimals: Int) -> List<Text> {
+  shortfall = expected - column.sum()
+  var lines = List<Text>()
+  for row, typed in column {
+    if slips_between(typed + shortfall, typed, decimals).is_empty() { continue }
+    lines.push("  {fix_text(row, typed, typed + shortfall, decimals)}")
+  }
+
+  lines
+}
+
+fn fix_text(row: Int, typed: Int, right: Int, decimals: Int) -> Text {
+  names = slips_between(right, typed, decimals).join(" or ")
+  "line {row + 1}: {text_of(typed, decimals)} -> {text_of(right, decimals)} ({names})"
+}
+
 // Returns every way to mistype the right amount, as the slip's name and the amount that results.
 pub fn mistypings(right: Int, decimals: Int) -> List<(Text, Int)> {
   digits = right.abs().zero_pad(decimals + 1)

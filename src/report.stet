@@ -2,12 +2,40 @@
 import io
 import ./amounts
 import ./columns { Column }
+import ./search { Fix }
+import ./slips { Kind, Kinds }
 
-pub type Outcome = balanced | unexplained
+pub type Outcome = balanced | explained | unexplained
 
 pub fn write(column: Column, add: fn([u8]) fails io.Error) -> Outcome {
   add(summary(column))
-  if column.shortfall() == 0 { :balanced } else { :unexplained }
+  if column.shortfall() == 0 { return :balanced }
+
+  if write_singles(column, add) > 0 { :explained } else { :unexplained }
+}
+
+// Returns how many there are.
+fn write_singles(column: Column, add: fn([u8]) fails io.Error) -> Int {
+  singles = search.singles(column)
+  add(heading(singles.size, "single slip", "single slips"))
+  for fix in singles { add("  {describe(column, fix)}\n") }
+  singles.size
+}
+
+fn heading(count: Int, singular: Str, plural: Str) -> Text {
+  if count == 0 { return "\nNo {singular} would explain it.\n" }
+  "\n{count.with_noun(singular, plural)} would explain it:\n"
+}
+
+fn describe(column: Column, fix: Fix) -> Text {
+  entry = column.entries[fix.row]
+  typed = entry.amount.value()
+  right = money(column, typed + fix.change)
+  "line {entry.line}: {money(column, typed)} -> {right} ({names(fix.kinds)})"
+}
+
+fn names(kinds: Kinds) -> Text {
+  Kind.all.filter(kind => kinds.has(kind)).map(kind => kind.label).join(" or ")
 }
 
 fn summary(column: Column) -> Text {

@@ -9,6 +9,26 @@ pub table Kind  | label: Str {
   reversed_sign | "reversed sign"
 }
 
+// A set of kinds, with a bit for each.
+pub type Kinds { bits: u8 = 0 }
+
+pub fn Kinds.empty() -> Kinds { Kinds {} }
+pub fn Kinds.of(kind: Kind) -> Kinds { Kinds { bits: u8(1) << Int(kind) } }
+pub fn Kinds.union(self, other: Kinds) -> Kinds { Kinds { bits: @bits | other.bits } }
+pub fn Kinds.has(self, kind: Kind) -> Bool { @bits & Kinds.of(kind).bits != 0 }
+pub fn Kinds.is_empty(self) -> Bool { @bits == 0 }
+
+// Returns the kinds of slip whose correction would change the typed amount by just this much.
+pub fn kinds_for(typed: Amount, decimals: DigitCount, change: Int) -> Kinds {
+  wanted = typed.value() + change
+  var kinds = Kinds.empty()
+  each_correction(typed, decimals, (kind, right) => {
+    if right.value() == wanted { kinds = kinds.union(Kinds.of(kind)) }
+  })
+
+  kinds
+}
+
 // Calls visit with each other amount that one slip would have turned into the typed one. An amount
 // may come up more than once, as 9.00 does for 0.90.
 pub inline fn each_correction(typed: Amount, decimals: DigitCount, visit: fn(Kind, Amount)) {

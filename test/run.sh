@@ -24,6 +24,9 @@ cp receipts original
 expect_exit 0 "$PROGRAM" 271.55 receipts
 expect_text out 'as expected'
 
+expect_exit 0 "$PROGRAM" 263.45 receipts
+expect_text out 'line 2: 19.05 -> 10.95 (swapped pair)'
+
 expect_exit 1 "$PROGRAM" 1,000 < receipts
 expect_text out '728.45 less'
 

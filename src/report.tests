@@ -1,0 +1,54 @@
+// These tests compare all that's suggested with the model's suggestions.
+import ./model { Decimals, Sample }
+
+fn suggestions(values: [Int], expected: Int, decimals: Int) -> List<Text> {
+  var builder = columns.Builder.new(model.text_of(expected, decimals))
+  for value in values { builder.add_line(model.text_of(value, decimals)) }
+  var output = List<u8>()
+  _ = write(builder.finish(), bytes => output.extend(bytes))
+  output.utf8_lossy().lines().filter(line => line.starts_with("  ")).map(line => copy line)
+}
+
+fn model_suggestions(values: [Int], expected: Int, decimals: Int) -> List<Text> {
+  model.single_lines(values, expected, decimals)
+}
+
+// A slip to make in a column. The numbers choose an amount, and one of the ways to mistype it.
+data Plant { row: u8, way: u8 }
+
+fn mistype(edit values: List<Int>, plant: Plant, decimals: Int) {
+  row = Int(plant.row) % values.size
+  ways = model.mistypings(values[row], decimals)
+  if not ways.is_empty() { values[row] = ways[Int(plant.way) % ways.size].1 }
+}
+
+type Samples = List<Sample> where 1 <= it.size <= 8
+
+test "a planted slip is found, among just the model's suggestions" (
+  samples: Samples,
+  plant: Plant,
+  decimals: Decimals,
+) {
+  right = samples.map(sample => sample.value(max_size: 15))
+  var typed = copy right
+  mistype(edit typed, plant, decimals)
+  found = suggestions(typed, right.sum(), decimals)
+  expect found == model_suggestions(typed, right.sum(), decimals)
+  for row, value in right {
+    if value == typed[row] { continue }
+    change = "{model.text_of(typed[row], decimals)} -> {model.text_of(value, decimals)} ("
+    expect found.any(line => line.starts_with("  line {row + 1}: {change}"))
+  }
+}
+
+test "any difference gets the model's suggestions" (samples: Samples, difference: Sample) {
+  typed = samples.map(sample => sample.value(max_size: 4))
+  expected = typed.sum() + difference.value(max_size: 4)
+  expect suggestions(typed, expected, 2) == model_suggestions(typed, expected, 2)
+}
+
+test "the largest amount can have the wrong sign" {
+  largest = 9_999_999_999_999_999
+  expect suggestions([largest], -largest, 2)
+    == ["  line 1: 99,999,999,999,999.99 -> -99,999,999,999,999.99 (reversed sign)"]
+}
