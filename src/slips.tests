@@ -4,7 +4,7 @@ fn amount_of(value: Int) -> Amount { amounts.parse("{value}").amount }
 
 fn corrections_of(typed: Int, decimals: DigitCount = 2) -> List<(Int, Text)> {
   var found = List<(Int, Text)>()
-  each_correction(amount_of(typed), decimals, (kind, right) => {
+  each_correction(amount_of(typed), decimals, sieves.everything, (kind, right) => {
     found.push_unique((right.value(), copy kind.label))
   })
 
@@ -44,5 +44,23 @@ test "every mistyping of an amount up to 20.00 can be undone" {
     for (name, typed) in model.mistypings(right, 2) {
       expect corrections_of(typed).has((right, name))
     }
+  }
+}
+
+test "the remainders never rule out a slip that fits" (sample: Sample, decimals: Decimals) {
+  typed = sample.value()
+  for right in model.corrections(typed, decimals) {
+    kinds = kinds_for(amount_of(typed), decimals, right - typed)
+    expect Kind.all.filter(kind => kinds.has(kind)).map(kind => copy kind.label)
+      == model.slips_between(right, typed, decimals)
+  }
+}
+
+test "the remainders rule out no slip in any amount up to 1,000.00" {
+  for value in -1000_00..=1000_00 {
+    typed = amount_of(value)
+    each_correction(typed, 2, sieves.everything, (kind, right) => {
+      expect kinds_for(typed, 2, right.value() - value).has(kind)
+    })
   }
 }
