@@ -33,6 +33,24 @@ test "a column that's off by 8.10" with scenarios {
           line 5: 9.00 -> 0.90 (swapped pair or shifted point or doubled digit)
           line 6: 4.05 -> -4.05 (reversed sign)
 
+        No pair of slips would explain it.
+
+        """,
+    }
+  })
+}
+
+test "a difference that takes two slips" with scenarios {
+  with_tool(() => {
+    expect run_command("238.45 receipts") == CommandResult {
+      stdout: """
+        The total of 3 amounts is 271.55, which is 33.10 more than the expected 238.45.
+
+        No single slip would explain it.
+
+        1 pair of slips would explain it:
+          line 1: 12.50 -> -12.50 (reversed sign) and line 2: 19.05 -> 10.95 (swapped pair)
+
         """,
     }
   })
@@ -46,6 +64,8 @@ test "a difference that nothing explains" with scenarios {
         The total of 3 amounts is 271.55, which is 728.45 less than the expected 1,000.00.
 
         No single slip would explain it.
+
+        No pair of slips would explain it.
 
         """,
     }

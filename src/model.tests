@@ -39,6 +39,26 @@ pub fn single_lines(column: [Int], expected: Int, decimals: Int) -> List<Text> {
   lines
 }
 
+// Returns the lines that suggest a slip in each of two amounts.
+pub fn pair_lines(column: [Int], expected: Int, decimals: Int) -> List<Text> {
+  shortfall = expected - column.sum()
+  var lines = List<Text>()
+  if shortfall == 0 { return lines }
+  options = column.map(typed => corrections(typed, decimals))
+  for row, typed in column {
+    for right in options[row] {
+      for later in row + 1..column.size {
+        later_right = column[later] + shortfall - (right - typed)
+        if not options[later].has(later_right) { continue }
+        first = fix_text(row, typed, right, decimals)
+        lines.push("  {first} and {fix_text(later, column[later], later_right, decimals)}")
+      }
+    }
+  }
+
+  lines
+}
+
 fn fix_text(row: Int, typed: Int, right: Int, decimals: Int) -> Text {
   names = slips_between(right, typed, decimals).join(" or ")
   "line {row + 1}: {text_of(typed, decimals)} -> {text_of(right, decimals)} ({names})"

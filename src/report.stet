@@ -2,6 +2,7 @@
 import io
 import ./amounts
 import ./columns { Column }
+import ./pairs
 import ./search { Fix }
 import ./slips { Kind, Kinds }
 
@@ -11,7 +12,9 @@ pub fn write(column: Column, add: fn([u8]) fails io.Error) -> Outcome {
   add(summary(column))
   if column.shortfall() == 0 { return :balanced }
 
-  if write_singles(column, add) > 0 { :explained } else { :unexplained }
+  single_count = write_singles(column, add)
+  pair_count = write_pairs(column, add)
+  if single_count > 0 or pair_count > 0 { :explained } else { :unexplained }
 }
 
 // Returns how many there are.
@@ -20,6 +23,15 @@ fn write_singles(column: Column, add: fn([u8]) fails io.Error) -> Int {
   add(heading(singles.size, "single slip", "single slips"))
   for fix in singles { add("  {describe(column, fix)}\n") }
   singles.size
+}
+
+// Returns how many there are.
+fn write_pairs(column: Column, add: fn([u8]) fails io.Error) -> Int {
+  found = pairs.find(column)
+  count = found.count()
+  add(heading(count, "pair of slips", "pairs of slips"))
+  found.each((first, second) => add("  {describe(column, first)} and {describe(column, second)}\n"))
+  count
 }
 
 fn heading(count: Int, singular: Str, plural: Str) -> Text {

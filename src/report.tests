@@ -10,7 +10,7 @@ fn suggestions(values: [Int], expected: Int, decimals: Int) -> List<Text> {
 }
 
 fn model_suggestions(values: [Int], expected: Int, decimals: Int) -> List<Text> {
-  model.single_lines(values, expected, decimals)
+  model.single_lines(values, expected, decimals) + model.pair_lines(values, expected, decimals)
 }
 
 // A slip to make in a column. The numbers choose an amount, and one of the ways to mistype it.
@@ -39,6 +39,33 @@ test "a planted slip is found, among just the model's suggestions" (
     change = "{model.text_of(typed[row], decimals)} -> {model.text_of(value, decimals)} ("
     expect found.any(line => line.starts_with("  line {row + 1}: {change}"))
   }
+}
+
+test "two planted slips get just the model's suggestions" (
+  samples: Samples,
+  plants: (Plant, Plant),
+  decimals: Decimals,
+) {
+  right = samples.map(sample => sample.value(max_size: 15))
+  var typed = copy right
+  mistype(edit typed, plants.0, decimals)
+  mistype(edit typed, plants.1, decimals)
+  expect suggestions(typed, right.sum(), decimals)
+    == model_suggestions(typed, right.sum(), decimals)
+}
+
+test "equal amounts pair with each other once, and never with themselves" {
+  expect suggestions([1_23, 1_23, 1_23], -1_23, 2).filter(line => line.contains("sign) and")) == [
+    "  line 1: 1.23 -> -1.23 (reversed sign) and line 2: 1.23 -> -1.23 (reversed sign)",
+    "  line 1: 1.23 -> -1.23 (reversed sign) and line 3: 1.23 -> -1.23 (reversed sign)",
+    "  line 2: 1.23 -> -1.23 (reversed sign) and line 3: 1.23 -> -1.23 (reversed sign)",
+  ]
+}
+
+test "a longer column gets the model's suggestions, at every small difference" {
+  typed = List.filled_by(30, row => row * row * 37 % 1200 - 200)
+  expected = typed.sum() + each(-20..=20) * 9 + each(0, 1)
+  expect suggestions(typed, expected, 2) == model_suggestions(typed, expected, 2)
 }
 
 test "any difference gets the model's suggestions" (samples: Samples, difference: Sample) {

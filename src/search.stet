@@ -21,7 +21,7 @@ pub fn singles(column: Column) -> List<Fix> {
 
 // Returns none if there's nothing to explain, or too much: the most that two slips can change is
 // the signs of two of the largest amounts.
-fn reachable_shortfall(column: Column) -> Int? {
+pub fn reachable_shortfall(column: Column) -> Int? {
   shortfall = column.shortfall()
   if shortfall == 0 or shortfall.abs() > 4 * packed.max_value { return none }
   Int(shortfall)

@@ -1,0 +1,70 @@
+// Finds the pairs of slips, on two different lines, that would together explain a difference.
+//
+// Every possible correction is sorted by its change, and one pass from both ends matches them up.
+// The number of pairs can grow as the square of the column's size, so they're kept as ranges.
+import ./columns { Column }
+import ./search { Fix }
+import ./sieves
+import ./slips { Kinds }
+
+// The fix at `first` makes a pair with each of the fixes in `start..end`, which are on later lines.
+data Match { first: Size, start: Size, end: Size }
+
+pub type Pairs { fixes: List<Fix> = [], matches: List<Match> = [] }
+
+pub fn find(column: Column) -> Pairs {
+  shortfall = search.reachable_shortfall(column) else return Pairs {}
+  var fixes = possible_fixes(column)
+  fixes.sort_by_int(fix => fix.change)
+  var matches = match_up(fixes, shortfall)
+  matches.sort_by_int(found => fixes[found.first].row)
+  Pairs { fixes, matches }
+}
+
+pub fn Pairs.count(self) -> Int { @matches.sum(found => found.end - found.start) }
+
+// Visits the pairs in order of their first line, then that line's change, then their second line.
+pub fn Pairs.each<E>(self, visit: fn(Fix, Fix) fails E) {
+  for found in @matches {
+    for at in found.start..found.end { visit(@fixes[found.first], @fixes[at]) }
+  }
+}
+
+// Returns every correction of every amount, in the column's order.
+fn possible_fixes(column: Column) -> List<Fix> {
+  var fixes = List<Fix>()
+  for row, entry in column.entries {
+    row_start = fixes.size
+    typed = entry.amount.value()
+    slips.each_correction(entry.amount, column.decimals, sieves.everything, (kind, right) => {
+      change = right.value() - typed
+      if edit fixes[row_start..].first_where(fix => fix.change == change) is some(same) {
+        same.kinds = same.kinds.union(Kinds.of(kind))
+      } else {
+        fixes.push(Fix { row, change, kinds: Kinds.of(kind) })
+      }
+    })
+  }
+
+  fixes
+}
+
+// The fixes are in order of change and then of row. So as one moves up the list, the changes that
+// would complete it move down.
+fn match_up(fixes: [Fix], shortfall: Int) -> List<Match> {
+  var matches = List<Match>()
+  var start: Size = fixes.size, end: Size = fixes.size
+  for first, fix in fixes {
+    if first == 0 or fix.change != fixes[first - 1].change {
+      wanted = shortfall - fix.change
+      while end > 0 and fixes[end - 1].change > wanted { end -= 1 }
+      start = end
+      while start > 0 and fixes[start - 1].change == wanted { start -= 1 }
+    }
+
+    while start < end and fixes[start].row <= fix.row { start += 1 }
+    if start < end { matches.push(Match { first, start, end }) }
+  }
+
+  matches
+}
