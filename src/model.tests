@@ -39,6 +39,26 @@ pub fn single_lines(column: [Int], expected: Int, decimals: Int) -> List<Text> {
   lines
 }
 
+// Returns the lines that suggest two slips in one amount.
+pub fn chain_lines(column: [Int], expected: Int, decimals: Int) -> List<Text> {
+  shortfall = expected - column.sum()
+  var lines = List<Text>()
+  for row, typed in column {
+    right = typed + shortfall
+    if right == typed or not slips_between(right, typed, decimals).is_empty() { continue }
+    if right.abs() >= 10.pow(16) { continue }
+    halfways = mistypings(right, decimals)
+      .map(((_, halfway)) => halfway)
+      .filter(halfway => not slips_between(halfway, typed, decimals).is_empty())
+    nearest = halfways.min_by(halfway => ((halfway - typed).abs(), halfway)) else continue
+    names = slips_between(right, nearest, decimals).join(" or ")
+    first = fix_text(row, typed, nearest, decimals)
+    lines.push("  {first} -> {text_of(right, decimals)} ({names})")
+  }
+
+  lines
+}
+
 // Returns the lines that suggest a slip in each of two amounts.
 pub fn pair_lines(column: [Int], expected: Int, decimals: Int) -> List<Text> {
   shortfall = expected - column.sum()

@@ -3,7 +3,7 @@ import io
 import ./amounts
 import ./columns { Column }
 import ./pairs
-import ./search { Fix }
+import ./search { Chain, Fix }
 import ./slips { Kind, Kinds }
 
 pub type Outcome = balanced | explained | unexplained
@@ -27,9 +27,13 @@ fn write_singles(column: Column, add: fn([u8]) fails io.Error) -> Int {
 
 // Returns how many there are.
 fn write_pairs(column: Column, add: fn([u8]) fails io.Error) -> Int {
+  chains = search.chains(column)
   found = pairs.find(column)
-  count = found.count()
+  count = chains.size + found.count()
   add(heading(count, "pair of slips", "pairs of slips"))
+
+  // Two slips in one amount come first, since there's only one receipt to check.
+  for chain in chains { add("  {describe_chain(column, chain)}\n") }
   found.each((first, second) => add("  {describe(column, first)} and {describe(column, second)}\n"))
   count
 }
@@ -44,6 +48,12 @@ fn describe(column: Column, fix: Fix) -> Text {
   typed = entry.amount.value()
   right = money(column, typed + fix.change)
   "line {entry.line}: {money(column, typed)} -> {right} ({names(fix.kinds)})"
+}
+
+fn describe_chain(column: Column, chain: Chain) -> Text {
+  typed = column.entries[chain.first.row].amount.value()
+  right = money(column, typed + chain.first.change + chain.second.change)
+  "{describe(column, chain.first)} -> {right} ({names(chain.second.kinds)})"
 }
 
 fn names(kinds: Kinds) -> Text {

@@ -10,7 +10,9 @@ fn suggestions(values: [Int], expected: Int, decimals: Int) -> List<Text> {
 }
 
 fn model_suggestions(values: [Int], expected: Int, decimals: Int) -> List<Text> {
-  model.single_lines(values, expected, decimals) + model.pair_lines(values, expected, decimals)
+  model.single_lines(values, expected, decimals)
+    + model.chain_lines(values, expected, decimals)
+    + model.pair_lines(values, expected, decimals)
 }
 
 // A slip to make in a column. The numbers choose an amount, and one of the ways to mistype it.
@@ -52,6 +54,11 @@ test "two planted slips get just the model's suggestions" (
   mistype(edit typed, plants.1, decimals)
   expect suggestions(typed, right.sum(), decimals)
     == model_suggestions(typed, right.sum(), decimals)
+}
+
+test "two slips in one amount" {
+  expect suggestions([19_05], -10_95, 2)
+    == ["  line 1: 19.05 -> 10.95 (swapped pair) -> -10.95 (reversed sign)"]
 }
 
 test "equal amounts pair with each other once, and never with themselves" {

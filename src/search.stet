@@ -1,11 +1,16 @@
 // Finds the slips that would explain a column's difference from its expected total.
+import ./amounts { Amount }
 import ./columns { Column }
-import ./packed
+import ./packed { DigitCount }
+import ./sieves
 import ./slips { Kinds }
 
 // A correction adds `change` to the amount at `row`, which is an index into the column's entries.
 // `kinds` has every kind of slip that it would undo.
 pub data Fix { row: Size, change: Int, kinds: Kinds }
+
+// Two corrections to one amount. The second applies to the result of the first.
+pub data Chain { first: Fix, second: Fix }
 
 // Returns each correction that would make the total right by itself, in the column's order.
 pub fn singles(column: Column) -> List<Fix> {
@@ -18,6 +23,37 @@ pub fn singles(column: Column) -> List<Fix> {
 
   fixes
 }
+
+// Returns a chain for each amount that two slips would put right, and one wouldn't.
+pub fn chains(column: Column) -> List<Chain> {
+  change = reachable_shortfall(column) else return []
+  var found = List<Chain>()
+  for row, entry in column.entries {
+    if not slips.kinds_for(entry.amount, column.decimals, change).is_empty() { continue }
+    if find_chain(row, entry.amount, column.decimals, change) is some(chain) { found.push(chain) }
+  }
+
+  found
+}
+
+// All of an amount's chains end at the same correction, so one is enough. This picks the one whose
+// first step is smallest, and downward in a tie.
+fn find_chain(row: Size, typed: Amount, decimals: DigitCount, change: Int) -> Chain? {
+  var best: Fix? = none  // This is the second step.
+  slips.each_correction(typed, decimals, sieves.everything, (_, halfway) => {
+    step = halfway.value() - typed.value()
+    kinds = slips.kinds_for(halfway, decimals, change - step)
+    if kinds.is_empty() { return }
+    if best is some(other) and is_smaller(change - other.change, step) { return }
+    best = Fix { row, change: change - step, kinds }
+  })
+
+  second = try best
+  step = change - second.change
+  Chain { first: Fix { row, change: step, kinds: slips.kinds_for(typed, decimals, step) }, second }
+}
+
+fn is_smaller(step: Int, other: Int) -> Bool { (step.abs(), step) < (other.abs(), other) }
 
 // Returns none if there's nothing to explain, or too much: the most that two slips can change is
 // the signs of two of the largest amounts.
