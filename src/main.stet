@@ -1,4 +1,4 @@
-// slipped TOTAL [FILE]
+// slipped TOTAL [FILE] [--pairs N]
 import cli
 import io
 import system
@@ -9,9 +9,10 @@ import ./report
 data Options {
   total: Text,            // what the column should add up to
   file: cli.FileOrDash?,  // the amounts, one on each line (default: standard input)
+  pairs: Size?,           // list only the first N pairs of slips (default: all)
 }
 
-Options is cli.Cli { total as "TOTAL", file as "FILE" }
+Options is cli.Cli { total as "TOTAL", file as "FILE", pairs as "--pairs N" }
 
 fn read_column(options: Options) -> Column {
   var builder = columns.Builder.new(options.total)
@@ -28,7 +29,7 @@ fn main() -> u8 {
   column = read_column(options) catch e { return report_error(2, "{e}") }
 
   var outcome = report.Outcome.unexplained
-  io.with_stdout(add => { outcome = report.write(column, add) }) catch e {
+  io.with_stdout(add => { outcome = report.write(column, options.pairs, add) }) catch e {
     return report_error(101, "the output is incomplete: {e}")
   }
 

@@ -56,6 +56,30 @@ test "a difference that takes two slips" with scenarios {
   })
 }
 
+test "--pairs shortens the list of pairs, and never the single slips" with scenarios {
+  with_tool(() => {
+    input = "19.05\n-2.13\n54.20\n"
+    opening = """
+      The total of 3 amounts is 71.12, which is 8.10 more than the expected 63.02.
+
+      1 single slip would explain it:
+        line 1: 19.05 -> 10.95 (swapped pair)
+
+      2 pairs of slips would explain it:
+
+      """
+    chain = "  line 2: -2.13 -> -1.23 (swapped pair) -> -10.23 (swapped pair)\n"
+    pair = "  line 2: -2.13 -> -1.23 (swapped pair) and line 3: 54.20 -> 45.20 (swapped pair)\n"
+    expect run_command("63.02 --pairs 0", input: input)
+      == CommandResult { stdout: "{opening}  (2 not listed)\n" }
+    expect run_command("63.02 --pairs 1", input: input).stdout
+      == "{opening}{chain}  (1 not listed)\n"
+    expect run_command("63.02 --pairs 2", input: input).stdout == "{opening}{chain}{pair}"
+    expect run_command("63.02 --pairs 3", input: input).stdout == "{opening}{chain}{pair}"
+    expect run_command("63.02 --pairs -1", input: input).exit_code == 2
+  })
+}
+
 test "a difference that nothing explains" with scenarios {
   with_tool(() => {
     expect run_command("1,000 receipts") == CommandResult {

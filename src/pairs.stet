@@ -23,10 +23,16 @@ pub fn find(column: Column) -> Pairs {
 
 pub fn Pairs.count(self) -> Int { @matches.sum(found => found.end - found.start) }
 
-// Visits the pairs in order of their first line, then that line's change, then their second line.
-pub fn Pairs.each<E>(self, visit: fn(Fix, Fix) fails E) {
+// Visits the first `limit` pairs, in order of their first line, then that line's change, and then
+// their second line.
+pub fn Pairs.each<E>(self, limit: Int, visit: fn(Fix, Fix) fails E) {
+  var visited = 0
   for found in @matches {
-    for at in found.start..found.end { visit(@fixes[found.first], @fixes[at]) }
+    for at in found.start..found.end {
+      if visited >= limit { return }
+      visit(@fixes[found.first], @fixes[at])
+      visited += 1
+    }
   }
 }
 

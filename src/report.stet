@@ -8,12 +8,13 @@ import ./slips { Kind, Kinds }
 
 pub type Outcome = balanced | explained | unexplained
 
-pub fn write(column: Column, add: fn([u8]) fails io.Error) -> Outcome {
+// Lists every single slip, and then every pair, or only the first max_pairs of them.
+pub fn write(column: Column, max_pairs: Size?, add: fn([u8]) fails io.Error) -> Outcome {
   add(summary(column))
   if column.shortfall() == 0 { return :balanced }
 
   single_count = write_singles(column, add)
-  pair_count = write_pairs(column, add)
+  pair_count = write_pairs(column, max_pairs, add)
   if single_count > 0 or pair_count > 0 { :explained } else { :unexplained }
 }
 
@@ -25,16 +26,22 @@ fn write_singles(column: Column, add: fn([u8]) fails io.Error) -> Int {
   singles.size
 }
 
-// Returns how many there are.
-fn write_pairs(column: Column, add: fn([u8]) fails io.Error) -> Int {
+// Returns how many there are, including any that aren't listed.
+fn write_pairs(column: Column, max_pairs: Size?, add: fn([u8]) fails io.Error) -> Int {
   chains = search.chains(column)
   found = pairs.find(column)
   count = chains.size + found.count()
   add(heading(count, "pair of slips", "pairs of slips"))
 
   // Two slips in one amount come first, since there's only one receipt to check.
-  for chain in chains { add("  {describe_chain(column, chain)}\n") }
-  found.each((first, second) => add("  {describe(column, first)} and {describe(column, second)}\n"))
+  listed = min(count, max_pairs else count)
+  listed_chains = chains.first_items(listed)
+  for chain in listed_chains { add("  {describe_chain(column, chain)}\n") }
+  found.each(listed - listed_chains.size, (first, second) => {
+    add("  {describe(column, first)} and {describe(column, second)}\n")
+  })
+
+  if listed < count { add("  ({(count - listed).with_commas()} not listed)\n") }
   count
 }
 

@@ -5,7 +5,7 @@ fn suggestions(values: [Int], expected: Int, decimals: Int) -> List<Text> {
   var builder = columns.Builder.new(model.text_of(expected, decimals))
   for value in values { builder.add_line(model.text_of(value, decimals)) }
   var output = List<u8>()
-  _ = write(builder.finish(), bytes => output.extend(bytes))
+  _ = write(builder.finish(), none, bytes => output.extend(bytes))
   output.utf8_lossy().lines().filter(line => line.starts_with("  ")).map(line => copy line)
 }
 
