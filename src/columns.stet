@@ -13,6 +13,7 @@ pub type Column {
   pub readonly expected: Int,
   pub readonly total: i128,
 }
+  claim @total == @entries.sum(entry => entry.amount.value())
 
 pub type ColumnError = bad_line(Int, amounts.Problem) | bad_total(amounts.Problem)
 

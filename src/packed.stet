@@ -26,10 +26,40 @@ pub fn width(digits: Digits) -> DigitCount { (digits.bit_width() + 3) / 4 }
 // Returns the number that the digits spell. Each step joins neighboring groups across the whole
 // word at once: into twos, fours, eights and then all sixteen.
 pub fn value(digits: Digits) -> Int {
+  claim result == spelled(digits)
+
   twos = digits - 6 * ((digits >> 4) & 0x0f0f_0f0f_0f0f_0f0f)
   fours = twos - (0x100 - 100) * ((twos >> 8) & 0x00ff_00ff_00ff_00ff)
   eights = fours - (0x1_0000 - 10_000) * ((fours >> 16) & 0x0000_ffff_0000_ffff)
+  prove every i in 0..8 {
+    (twos >> (8 * i)) & 0xff == digit(digits, 2 * i) + 10 * digit(digits, 2 * i + 1)
+  } by bits
+
+  prove every i in 0..4 {
+    (fours >> (16 * i)) & 0xffff
+      == ((twos >> (16 * i)) & 0xff) + 100 * ((twos >> (16 * i + 8)) & 0xff)
+  } by bits
+
+  prove eights & 0xffff_ffff == (fours & 0xffff) + 10_000 * ((fours >> 16) & 0xffff)
+  prove eights >> 32 == ((fours >> 32) & 0xffff) + 10_000 * (fours >> 48)
   Int(eights >> 32) * 100_000_000 + Int(eights & 0xffff_ffff)
+}
+
+// The number that the digits spell, place by place.
+pub spec fn spelled(digits: Digits) -> Int {
+  four_digits(digits, 0)
+    + 10_000 * four_digits(digits, 4)
+    + 100_000_000 * four_digits(digits, 8)
+    + 1_000_000_000_000 * four_digits(digits, 12)
+}
+
+spec fn four_digits(digits: Digits, from: Int) -> Int {
+  require 0 <= from <= 12
+
+  digit(digits, from)
+    + 10 * digit(digits, from + 1)
+    + 100 * digit(digits, from + 2)
+    + 1000 * digit(digits, from + 3)
 }
 
 // Adds a digit on the right. Returns none if there's no room.

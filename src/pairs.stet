@@ -13,6 +13,15 @@ data Match { first: Size, start: Size, end: Size }
 pub type Pairs { fixes: List<Fix> = [], matches: List<Match> = [] }
 
 pub fn find(column: Column) -> Pairs {
+  claim every found in result.matches {
+    found.first < result.fixes.size
+      and found.end <= result.fixes.size
+      and every at in found.start..found.end {
+        result.fixes[found.first].row < result.fixes[at].row
+          and search.both_balance(column, result.fixes[found.first], result.fixes[at])
+      }
+  }
+
   shortfall = search.reachable_shortfall(column) else return Pairs {}
   var fixes = possible_fixes(column)
   fixes.sort_by_int(fix => fix.change)
@@ -38,11 +47,18 @@ pub fn Pairs.each<E>(self, limit: Int, visit: fn(Fix, Fix) fails E) {
 
 // Returns every correction of every amount, in the column's order.
 fn possible_fixes(column: Column) -> List<Fix> {
+  claim every fix in result { fix.row < column.entries.size }
+  claim rows_ascend(result)
+
   var fixes = List<Fix>()
   for row, entry in column.entries {
+    invariant rows_ascend(fixes) and every fix in fixes { fix.row < row }
+
     row_start = fixes.size
     typed = entry.amount.value()
     slips.each_correction(entry.amount, column.decimals, sieves.everything, (kind, right) => {
+      invariant rows_ascend(fixes) and every fix in fixes { fix.row <= row }
+
       change = right.value() - typed
       if edit fixes[row_start..].first_where(fix => fix.change == change) is some(same) {
         same.kinds = same.kinds.union(Kinds.of(kind))
@@ -58,9 +74,23 @@ fn possible_fixes(column: Column) -> List<Fix> {
 // The fixes are in order of change and then of row. So as one moves up the list, the changes that
 // would complete it move down.
 fn match_up(fixes: [Fix], shortfall: Int) -> List<Match> {
+  proved require every j in 0..fixes.size {
+    every i in 0..j {
+      fixes[i].change != fixes[j].change or fixes[i].row <= fixes[j].row
+    }
+  }
+
+  claim every found in result { is_match(fixes, found, shortfall) }
+
   var matches = List<Match>()
   var start: Size = fixes.size, end: Size = fixes.size
   for first, fix in fixes {
+    invariant every found in matches { is_match(fixes, found, shortfall) }
+    invariant start <= end <= fixes.size
+    invariant every at in start..end {
+      first > 0 and fixes[at].change == shortfall - fixes[first - 1].change
+    }
+
     if first == 0 or fix.change != fixes[first - 1].change {
       wanted = shortfall - fix.change
       while end > 0 and fixes[end - 1].change > wanted { end -= 1 }
@@ -73,4 +103,19 @@ fn match_up(fixes: [Fix], shortfall: Int) -> List<Match> {
   }
 
   matches
+}
+
+spec fn rows_ascend(fixes: [Fix]) -> Bool {
+  every j in 0..fixes.size {
+    every i in 0..j { fixes[i].row <= fixes[j].row }
+  }
+}
+
+spec fn is_match(fixes: [Fix], found: Match, shortfall: Int) -> Bool {
+  found.first < fixes.size
+    and found.start < found.end <= fixes.size
+    and every at in found.start..found.end {
+      fixes[found.first].row < fixes[at].row
+        and fixes[found.first].change + fixes[at].change == shortfall
+    }
 }

@@ -10,6 +10,8 @@ pub type Outcome = balanced | explained | unexplained
 
 // Lists every single slip, and then every pair, or only the first max_pairs of them.
 pub fn write(column: Column, max_pairs: Size?, add: fn([u8]) fails io.Error) -> Outcome {
+  claim before single_line(_, _) { chain_line never called and pair_line never called }
+
   add(summary(column))
   if column.shortfall() == 0 { return :balanced }
 
@@ -22,7 +24,7 @@ pub fn write(column: Column, max_pairs: Size?, add: fn([u8]) fails io.Error) -> 
 fn write_singles(column: Column, add: fn([u8]) fails io.Error) -> Int {
   singles = search.singles(column)
   add(heading(singles.size, "single slip", "single slips"))
-  for fix in singles { add("  {describe(column, fix)}\n") }
+  for fix in singles { add(single_line(column, fix)) }
   singles.size
 }
 
@@ -36,10 +38,8 @@ fn write_pairs(column: Column, max_pairs: Size?, add: fn([u8]) fails io.Error) -
   // Two slips in one amount come first, since there's only one receipt to check.
   listed = min(count, max_pairs else count)
   listed_chains = chains.first_items(listed)
-  for chain in listed_chains { add("  {describe_chain(column, chain)}\n") }
-  found.each(listed - listed_chains.size, (first, second) => {
-    add("  {describe(column, first)} and {describe(column, second)}\n")
-  })
+  for chain in listed_chains { add(chain_line(column, chain)) }
+  found.each(listed - listed_chains.size, (first, second) => add(pair_line(column, first, second)))
 
   if listed < count { add("  ({(count - listed).with_commas()} not listed)\n") }
   count
@@ -50,17 +50,32 @@ fn heading(count: Int, singular: Str, plural: Str) -> Text {
   "\n{count.with_noun(singular, plural)} would explain it:\n"
 }
 
+fn single_line(column: Column, fix: Fix) -> Text {
+  proved require search.balances(column, fix)
+
+  "  {describe(column, fix)}\n"
+}
+
+fn chain_line(column: Column, chain: Chain) -> Text {
+  proved require chain.first.row == chain.second.row
+  proved require search.both_balance(column, chain.first, chain.second)
+
+  typed = column.entries[chain.first.row].amount.value()
+  right = money(column, typed + chain.first.change + chain.second.change)
+  "  {describe(column, chain.first)} -> {right} ({names(chain.second.kinds)})\n"
+}
+
+fn pair_line(column: Column, first: Fix, second: Fix) -> Text {
+  proved require first.row < second.row and search.both_balance(column, first, second)
+
+  "  {describe(column, first)} and {describe(column, second)}\n"
+}
+
 fn describe(column: Column, fix: Fix) -> Text {
   entry = column.entries[fix.row]
   typed = entry.amount.value()
   right = money(column, typed + fix.change)
   "line {entry.line}: {money(column, typed)} -> {right} ({names(fix.kinds)})"
-}
-
-fn describe_chain(column: Column, chain: Chain) -> Text {
-  typed = column.entries[chain.first.row].amount.value()
-  right = money(column, typed + chain.first.change + chain.second.change)
-  "{describe(column, chain.first)} -> {right} ({names(chain.second.kinds)})"
 }
 
 fn names(kinds: Kinds) -> Text {

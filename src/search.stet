@@ -12,8 +12,30 @@ pub data Fix { row: Size, change: Int, kinds: Kinds }
 // Two corrections to one amount. The second applies to the result of the first.
 pub data Chain { first: Fix, second: Fix }
 
+// Whether the column adds up to the expected total once this fix is made.
+pub spec fn balances(column: Column, fix: Fix) -> Bool {
+  fix.row < column.entries.size and corrected(values_of(column), fix).sum() == column.expected
+}
+
+// Whether it does once both of these are made.
+pub spec fn both_balance(column: Column, first: Fix, second: Fix) -> Bool {
+  first.row < column.entries.size
+    and second.row < column.entries.size
+    and corrected(corrected(values_of(column), first), second).sum() == column.expected
+}
+
+spec fn values_of(column: Column) -> [Int] { column.entries.map(entry => entry.amount.value()) }
+
+spec fn corrected(values: [Int], fix: Fix) -> [Int] {
+  require fix.row < values.size
+
+  values.with_item_at(fix.row, values[fix.row] + fix.change)
+}
+
 // Returns each correction that would make the total right by itself, in the column's order.
 pub fn singles(column: Column) -> List<Fix> {
+  claim every fix in result { balances(column, fix) }
+
   change = reachable_shortfall(column) else return []
   var fixes = List<Fix>()
   for row, entry in column.entries {
@@ -26,6 +48,10 @@ pub fn singles(column: Column) -> List<Fix> {
 
 // Returns a chain for each amount that two slips would put right, and one wouldn't.
 pub fn chains(column: Column) -> List<Chain> {
+  claim every chain in result {
+    chain.first.row == chain.second.row and both_balance(column, chain.first, chain.second)
+  }
+
   change = reachable_shortfall(column) else return []
   var found = List<Chain>()
   for row, entry in column.entries {
@@ -39,6 +65,12 @@ pub fn chains(column: Column) -> List<Chain> {
 // All of an amount's chains end at the same correction, so one is enough. This picks the one whose
 // first step is smallest, and downward in a tie.
 fn find_chain(row: Size, typed: Amount, decimals: DigitCount, change: Int) -> Chain? {
+  claim if result is some(chain) {
+    chain.first.row == row
+      and chain.second.row == row
+      and chain.first.change + chain.second.change == change
+  }
+
   var best: Fix? = none  // This is the second step.
   slips.each_correction(typed, decimals, sieves.everything, (_, halfway) => {
     step = halfway.value() - typed.value()
