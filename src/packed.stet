@@ -67,30 +67,58 @@ pub fn append(digits: Digits, last: Digit) -> Digits? { (try shift_left(digits, 
 
 // Adds zeros on the right. Returns none if there's no room.
 pub fn shift_left(digits: Digits, count: Place) -> Digits? {
+  claim if result is some(shifted) {
+    every at in 0..16 {
+      digit(shifted, at) == if at < count { 0 } else { digit(digits, at - count) }
+    }
+  } by bits
+
+  claim (result is not none)
+    == every at in 0..16 { at + count < 16 or digit(digits, at) == 0 } by bits
+
   if width(digits) + count > max_digits { return none }
   digits << (4 * count)
 }
 
 // Drops zeros on the right. Returns none if there aren't that many.
 pub fn shift_right(digits: Digits, count: Place) -> Digits? {
+  claim if result is some(shifted) { shift_left(shifted, count) == digits } by bits
+
   if digits & mask_below(count) != 0 { return none }
   digits >> (4 * count)
 }
 
 // Exchanges the digit at a place with the one on its left.
 pub fn swap_pair(digits: Digits, place: PairPlace) -> Digits {
+  claim every at in 0..16 {
+    digit(result, at)
+      == digit(digits, if at == place { at + 1 } else if at == place + 1 { place } else { at })
+  } by bits
+
   differing = (digits ^ (digits >> 4)) & (u64(0xf) << (4 * place))
   digits ^ differing ^ (differing << 4)
 }
 
 // Removes a digit, and closes the gap by moving the digits on its left down.
 pub fn remove_closing_from_left(digits: Digits, place: Place) -> Digits {
+  claim every at in 0..15 {
+    digit(result, at) == digit(digits, if at < place { at } else { at + 1 })
+  } by bits
+
+  claim digit(result, 15) == 0
+
   below = mask_below(place)
   ((digits >> 4) & ~below) | (digits & below)
 }
 
 // Removes a digit, and closes the gap by moving the digits on its right up, with a zero after them.
 pub fn remove_closing_from_right(digits: Digits, place: Place) -> Digits {
+  claim every at in 1..16 {
+    digit(result, at) == digit(digits, if at > place { at } else { at - 1 })
+  } by bits
+
+  claim digit(result, 0) == 0
+
   below = mask_below(place)
   (digits & (~below <<% 4)) | ((digits & below) << 4)
 }

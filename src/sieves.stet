@@ -4,8 +4,10 @@
 // doubled digit takes that digit from it. Modulo 11, each place to the left flips a digit's sign.
 // So a shift by an even count keeps the remainder, an odd one negates it, and a swap of two unequal
 // neighbors always changes it. A reversed sign negates both remainders.
+part proofs/sieves
+
 import ./amounts { Amount }
-import ./packed { Digit }
+import ./packed { Digit, Digits, PairPlace, Place }
 
 // The slips that are still worth trying on an amount.
 pub data Sieve {
