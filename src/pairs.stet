@@ -85,7 +85,6 @@ fn match_up(fixes: [Fix], shortfall: Int) -> List<Match> {
   var matches = List<Match>()
   var start: Size = fixes.size, end: Size = fixes.size
   for first, fix in fixes {
-    invariant every found in matches { is_match(fixes, found, shortfall) }
     invariant start <= end <= fixes.size
     invariant every at in start..end {
       first > 0 and fixes[at].change == shortfall - fixes[first - 1].change

@@ -7,10 +7,8 @@ pub proof fn swaps_pass(typed: Amount, place: PairPlace) {
 
   right = packed.swap_pair(typed.digits, place)
   gap = packed.digit(typed.digits, place) - packed.digit(typed.digits, place + 1)
-  prove digit_sum(right) == digit_sum(typed.digits) by { cases place }
-  prove (alternating_sum(right) - alternating_sum(typed.digits)).abs() == 2 * gap.abs() by {
-    cases place
-  }
+  prove digit_sum(right) == digit_sum(typed.digits)
+  prove (alternating_sum(right) - alternating_sum(typed.digits)).abs() == 2 * gap.abs()
 
   sieve_follows_sums(typed, right)
 }
@@ -36,9 +34,7 @@ pub proof fn doubles_pass(typed: Amount, place: Place, right: Digits) {
     or right == packed.remove_closing_from_right(typed.digits, place)
   claim sieve_for(typed, right).allows_doubled(packed.digit(typed.digits, place))
 
-  prove digit_sum(right) == digit_sum(typed.digits) - packed.digit(typed.digits, place) by {
-    cases place
-  }
+  prove digit_sum(right) == digit_sum(typed.digits) - packed.digit(typed.digits, place)
 
   sieve_follows_sums(typed, right)
 }
@@ -78,11 +74,9 @@ proof fn remainders(digits: Digits) {
 
 proof fn sums_after_shift(digits: Digits, count: Place, shifted: Digits) {
   require packed.shift_left(digits, count) == shifted
-  claim digit_sum(shifted) == digit_sum(digits) by { cases count }
+  claim digit_sum(shifted) == digit_sum(digits)
   claim alternating_sum(shifted)
-      == if count % 2 == 0 { alternating_sum(digits) } else { -alternating_sum(digits) } by {
-    cases count
-  }
+    == if count % 2 == 0 { alternating_sum(digits) } else { -alternating_sum(digits) }
 }
 
 proof fn sieve_follows_sums(typed: Amount, right: Digits) {
