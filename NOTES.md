@@ -13,3 +13,19 @@
 4. My original amounts are never changed.
 5. An amount is read exactly as I wrote it, or I'm told which line is wrong. Nothing is rounded
    or skipped.
+
+## Other rules
+- Blank lines are skipped, but counted in line numbers. Any other line that isn't one amount stops
+  the run, including a heading, a currency sign or a decimal comma such as 12,50.
+- A column has two decimal places, or as many as its longest amount or its total has. So 1.234 typed
+  for 12.34 is found, and the whole column is then searched and printed to three places.
+- The 16 digits include those decimal places. A correction has to fit in them too, and so does the
+  step between two slips in one amount. The column's own total may be larger.
+- A swap may involve a zero in front of an amount, so 5.25 may be a slip for 50.25 (typed as 05.25),
+  and 10.25 for 1.25 (read as 01.25).
+- A correction that several kinds of slip would explain is listed once, with all of their names.
+- An amount that one slip would put right isn't listed again with two. Where there are several ways
+  to make two slips in an amount, only the one with the smallest first step is shown.
+- Single slips are in line order. Pairs in one amount come next, and then pairs on two lines, in
+  order of their first line. The order within each group says nothing about which is likelier.
+- If the total is right, nothing is suggested, though two slips might cancel out.

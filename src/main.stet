@@ -9,7 +9,7 @@ import ./report
 data Options {
   total: Text,            // what the column should add up to
   file: cli.FileOrDash?,  // the amounts, one on each line (default: standard input)
-  pairs: Size?,           // list only the first N pairs of slips (default: all)
+  pairs: Size?,           // list only the first N pairs of slips, and not all of them
 }
 
 Options is cli.Cli { total as "TOTAL", file as "FILE", pairs as "--pairs N" }
