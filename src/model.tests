@@ -1,7 +1,7 @@
 // A slow, plain model of the slips, which edits text as a typist would. It calls none of the
 // program's code. Amounts are in units of their last decimal place.
 
-// Generated amounts use few digits, so that doubles, zeros and coincidences are common.
+// A Sample uses few digits, so that doubles, zeros and coincidences are common.
 pub table Key | digit: Int {
   zero        | 0
   one         | 1
@@ -17,6 +17,19 @@ pub type Decimals = Int where 2 <= it <= 4
 pub fn Sample.value(self, max_size: Size = 16) -> Int {
   var number = 0
   for key in @keys.first_items(max_size) { number = number * 10 + key.digit }
+  if @is_negative { -number } else { number }
+}
+
+// A WideSample has any digits, and any length up to the longest that's accepted.
+pub data WideSample { digits: [Digit; 16], size: Length, is_negative: Bool }
+
+pub type Digit = Int where 0 <= it <= 9
+pub type Length = Int where 1 <= it <= 16
+pub type AnyDecimals = Int where 2 <= it <= 16
+
+pub fn WideSample.value(self, max_size: Size = 16) -> Int {
+  var number = 0
+  for digit in @digits.first_items(min(@size, max_size)) { number = number * 10 + digit }
   if @is_negative { -number } else { number }
 }
 

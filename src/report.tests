@@ -1,5 +1,5 @@
 // These tests compare all that's suggested with the model's suggestions.
-import ./model { Decimals, Sample }
+import ./model { AnyDecimals, Decimals, Sample, WideSample }
 
 fn suggestions(values: [Int], expected: Int, decimals: Int) -> List<Text> {
   var builder = columns.Builder.new(model.text_of(expected, decimals))
@@ -56,6 +56,33 @@ test "two planted slips get just the model's suggestions" (
     == model_suggestions(typed, right.sum(), decimals)
 }
 
+type WideSamples = List<WideSample> where 1 <= it.size <= 6
+type Plants = List<Plant> where 1 <= it.size <= 2
+
+test "slips among any digits and decimal places get just the model's suggestions" (
+  samples: WideSamples,
+  plants: Plants,
+  decimals: AnyDecimals,
+) {
+  right = samples.map(sample => sample.value(max_size: 15))
+  var typed = copy right
+  for plant in plants { mistype(edit typed, plant, decimals) }
+  expect suggestions(typed, right.sum(), decimals)
+    == model_suggestions(typed, right.sum(), decimals)
+}
+
+test "so do two slips in an amount of up to sixteen digits" (
+  sample: WideSample,
+  plants: (Plant, Plant),
+  decimals: AnyDecimals,
+) {
+  var typed: List<Int> = [sample.value()]
+  mistype(edit typed, plants.0, decimals)
+  mistype(edit typed, plants.1, decimals)
+  expect suggestions(typed, sample.value(), decimals)
+    == model_suggestions(typed, sample.value(), decimals)
+}
+
 test "two slips in one amount" {
   expect suggestions([19_05], -10_95, 2)
     == ["  line 1: 19.05 -> 10.95 (swapped pair) -> -10.95 (reversed sign)"]
@@ -85,4 +112,13 @@ test "the largest amount can have the wrong sign" {
   largest = 9_999_999_999_999_999
   expect suggestions([largest], -largest, 2)
     == ["  line 1: 99,999,999,999,999.99 -> -99,999,999,999,999.99 (reversed sign)"]
+}
+
+test "two of the largest amounts can both have the wrong sign" {
+  largest = 9_999_999_999_999_999
+
+  // This is the largest difference that anything can explain.
+  typed: List<Int> = [largest, largest, largest]
+  found = suggestions(typed, -largest, 2)
+  expect found.size == 3 and found == model_suggestions(typed, -largest, 2)
 }

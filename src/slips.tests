@@ -1,4 +1,4 @@
-import ./model { Decimals, Sample }
+import ./model { AnyDecimals, Decimals, Sample, WideSample }
 
 fn amount_of(value: Int) -> Amount { amounts.parse("{value}").amount }
 
@@ -32,6 +32,13 @@ test "the corrections are the model's" (typed: Sample, decimals: Decimals) {
   expect corrections_of(typed.value(), decimals) == model_corrections_of(typed.value(), decimals)
 }
 
+test "the corrections are the model's for any digits and decimal places" (
+  typed: WideSample,
+  decimals: AnyDecimals,
+) {
+  expect corrections_of(typed.value(), decimals) == model_corrections_of(typed.value(), decimals)
+}
+
 test "the corrections are the model's for the longest amounts" {
   typed =
     each(packed.max_value, -1_234_567_890_123_456, 1_100_000_000_000_000, 998_877_665_544_332, 1)
@@ -47,13 +54,27 @@ test "every mistyping of an amount up to 20.00 can be undone" {
   }
 }
 
-test "the remainders never rule out a slip that fits" (sample: Sample, decimals: Decimals) {
-  typed = sample.value()
+fn expect_model_kinds(typed: Int, decimals: DigitCount) {
   for right in model.corrections(typed, decimals) {
     kinds = kinds_for(amount_of(typed), decimals, right - typed)
     expect Kind.all.filter(kind => kinds.has(kind)).map(kind => copy kind.label)
       == model.slips_between(right, typed, decimals)
   }
+}
+
+test "the remainders never rule out a slip that fits" (sample: Sample, decimals: Decimals) {
+  expect_model_kinds(sample.value(), decimals)
+}
+
+test "nor do they for any digits and decimal places" (sample: WideSample, decimals: AnyDecimals) {
+  expect_model_kinds(sample.value(), decimals)
+}
+
+test "each digit, doubled at each place, on either side of the point" {
+  filler = 3_847_261_509_384_726
+  unit = 10.pow(each(0..15))
+  typed = filler / (100 * unit) * (100 * unit) + 11 * each(0..=9) * unit + filler % unit
+  expect_model_kinds(typed, each(2, 9, 16))
 }
 
 test "the remainders rule out no slip in any amount up to 1,000.00" {
