@@ -1,5 +1,11 @@
 // Reads and writes amounts, such as -1,204.50.
-import ./packed { DigitCount, Digits }
+import ./packed { DigitCount, Digits, max_value }
+
+pub type Value = Int where -max_value <= it <= max_value
+
+// What a search may ask a slip to add to an amount. One slip adds at most twice the largest amount,
+// so two explain at most four times that, and undoing the wrong one first can leave six times.
+pub type Change = Int where -6 * max_value <= it <= 6 * max_value
 
 // An amount doesn't hold its point, since that's in the same place all the way down a column.
 pub data Amount { digits: Digits, is_negative: Bool }
@@ -15,6 +21,8 @@ pub table Problem | message: Str {
 
 // Returns the amount in units of its last place, which is usually cents.
 pub fn Amount.value(self) -> Int {
+  claim -max_value <= result <= max_value
+
   if @is_negative { -packed.value(@digits) } else { packed.value(@digits) }
 }
 
@@ -68,7 +76,7 @@ pub fn Typed.with_decimals(self, decimals: DigitCount) -> Amount? {
 
 // Appends a value, in units of its last place. It's an i128 because a total can outgrow an Int.
 pub fn write(edit out: Text, value: i128, decimals: DigitCount) {
-  require decimals > 0
+  require decimals > 0, value > i128.min_value()
 
   digits = value.abs().text().pad_start(decimals + 1, '0')
   point = digits.size - decimals

@@ -1,5 +1,3 @@
-type Value = Int where -packed.max_value <= it <= packed.max_value
-
 fn cents(text: Str) -> Int? { parse(text).with_decimals(2)?.value() }
 
 fn written(value: i128, decimals: DigitCount) -> Text {

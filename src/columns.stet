@@ -1,5 +1,5 @@
 // A column of amounts, with the total that it should have. Nothing can change one once it's made.
-import ./amounts { Amount, Typed }
+import ./amounts { Amount, Typed, Value }
 import ./packed { DigitCount }
 
 const min_decimals = 2
@@ -10,18 +10,21 @@ pub data Entry { line: Int, amount: Amount }
 pub type Column {
   pub readonly entries: List<Entry>,
   pub readonly decimals: DigitCount,
-  pub readonly expected: Int,
+  pub readonly expected: Value,
   pub readonly total: i128,
 }
   claim @total == @entries.sum(entry => entry.amount.value())
+  claim @decimals >= min_decimals
+  claim -@entries.size * packed.max_value <= @total <= @entries.size * packed.max_value
 
-pub type ColumnError = bad_line(Int, amounts.Problem) | bad_total(amounts.Problem)
+pub type ColumnError = bad_line(Int, amounts.Problem) | bad_total(amounts.Problem) | too_many_lines
 
 pub ColumnError is Shown {
   fn text(self) -> Text {
     match self {
       :bad_line(line, problem) => "line {line}: {problem.message}"
       :bad_total(problem) => "the expected total: {problem.message}"
+      :too_many_lines => "there are too many lines to count"
     }
   }
 }
@@ -34,7 +37,7 @@ pub fn Builder.new(expected_total: [u8]) -> Builder fails ColumnError {
 }
 
 pub fn Builder.add_line(edit self, text: [u8]) fails ColumnError {
-  @line_count += 1
+  @line_count = @line_count.checked_add(1) else fail :too_many_lines
   if text.trim().is_empty() { return }
   typed = amounts.parse(text) catch problem { fail :bad_line(@line_count, problem) }
   @lines.push((@line_count, typed))

@@ -38,3 +38,8 @@ test "one amount's decimal places widen the total and the amounts on both sides 
   expect column.entries.map(entry => entry.amount.value()) == [100 * cent, 1, -225 * cent]
   expect column.decimals == decimals and column.expected == 750 * cent
 }
+
+test "a line is refused once its number can't be counted" {
+  var builder = Builder { ..Builder.new("0"), line_count: Int.max_value() }
+  expect builder.add_line("") fails :too_many_lines
+}

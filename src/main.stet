@@ -1,4 +1,6 @@
 // slipped TOTAL [FILE] [--pairs N]
+must not panic
+
 import cli
 import io
 import system

@@ -80,6 +80,13 @@ test "--pairs shortens the list of pairs, and never the single slips" with scena
   })
 }
 
+test "a large count of pairs has commas" with scenarios {
+  with_tool(() => {
+    output = run_command("118.08 --pairs 0", input: "1.23\n".repeat(100)).stdout
+    expect output.ends_with("\n4,950 pairs of slips would explain it:\n  (4,950 not listed)\n")
+  })
+}
+
 test "a difference that nothing explains" with scenarios {
   with_tool(() => {
     expect run_command("1,000 receipts") == CommandResult {

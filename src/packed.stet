@@ -27,6 +27,7 @@ pub fn width(digits: Digits) -> DigitCount { (digits.bit_width() + 3) / 4 }
 // word at once: into twos, fours, eights and then all sixteen.
 pub fn value(digits: Digits) -> Int {
   claim result == spelled(digits)
+  claim 0 <= result <= max_value
 
   twos = digits - 6 * ((digits >> 4) & 0x0f0f_0f0f_0f0f_0f0f)
   fours = twos - (0x100 - 100) * ((twos >> 8) & 0x00ff_00ff_00ff_00ff)

@@ -3,7 +3,7 @@
 // Every possible correction is sorted by its change, and one pass from both ends matches them up.
 // The number of pairs can grow as the square of the column's size, so they're kept as ranges.
 import ./columns { Column }
-import ./search { Fix }
+import ./search { Fix, Shortfall }
 import ./sieves
 import ./slips { Kinds }
 
@@ -11,6 +11,9 @@ import ./slips { Kinds }
 data Match { first: Size, start: Size, end: Size }
 
 pub type Pairs { fixes: List<Fix> = [], matches: List<Match> = [] }
+  claim every found in @matches {
+    found.first < @fixes.size and found.start < found.end <= @fixes.size
+  }
 
 pub fn find(column: Column) -> Pairs {
   claim every found in result.matches {
@@ -30,12 +33,20 @@ pub fn find(column: Column) -> Pairs {
   Pairs { fixes, matches }
 }
 
-pub fn Pairs.count(self) -> Int { @matches.sum(found => found.end - found.start) }
+// It's an i128 because the square of a column's size can outgrow an Int.
+pub fn Pairs.count(self) -> i128 {
+  claim result == @matches.sum(found => found.end - found.start)
+  claim 0 <= result <= @matches.size * Size.largest()
+
+  var count = i128(0)
+  for found in @matches { count += found.end - found.start }
+  count
+}
 
 // Visits the first `limit` pairs, in order of their first line, then that line's change, and then
 // their second line.
-pub fn Pairs.each<E>(self, limit: Int, visit: fn(Fix, Fix) fails E) {
-  var visited = 0
+pub fn Pairs.each<E>(self, limit: i128, visit: fn(Fix, Fix) fails E) {
+  var visited = i128(0)
   for found in @matches {
     for at in found.start..found.end {
       if visited >= limit { return }
@@ -73,7 +84,7 @@ fn possible_fixes(column: Column) -> List<Fix> {
 
 // The fixes are in order of change and then of row. So as one moves up the list, the changes that
 // would complete it move down.
-fn match_up(fixes: [Fix], shortfall: Int) -> List<Match> {
+fn match_up(fixes: [Fix], shortfall: Shortfall) -> List<Match> {
   proved require every j in 0..fixes.size {
     every i in 0..j {
       fixes[i].change != fixes[j].change or fixes[i].row <= fixes[j].row

@@ -29,25 +29,29 @@ fn write_singles(column: Column, add: fn([u8]) fails io.Error) -> Int {
 }
 
 // Returns how many there are, including any that aren't listed.
-fn write_pairs(column: Column, max_pairs: Size?, add: fn([u8]) fails io.Error) -> Int {
+fn write_pairs(column: Column, max_pairs: Size?, add: fn([u8]) fails io.Error) -> i128 {
   chains = search.chains(column)
   found = pairs.find(column)
   count = chains.size + found.count()
   add(heading(count, "pair of slips", "pairs of slips"))
 
   // Two slips in one amount come first, since there's only one receipt to check.
-  listed = min(count, max_pairs else count)
-  listed_chains = chains.first_items(listed)
+  listed = if max_pairs is some(most) { min(count, most) } else { count }
+  listed_chains = chains.first_items(max_pairs else chains.size)
   for chain in listed_chains { add(chain_line(column, chain)) }
   found.each(listed - listed_chains.size, (first, second) => add(pair_line(column, first, second)))
 
-  if listed < count { add("  ({(count - listed).with_commas()} not listed)\n") }
+  if listed < count {
+    add("  ({(count - listed).text().with_commas()} not listed)\n")
+  }
+
   count
 }
 
-fn heading(count: Int, singular: Str, plural: Str) -> Text {
+fn heading(count: i128, singular: Str, plural: Str) -> Text {
   if count == 0 { return "\nNo {singular} would explain it.\n" }
-  "\n{count.with_noun(singular, plural)} would explain it:\n"
+  noun = if count == 1 { singular } else { plural }
+  "\n{count.text().with_commas()} {noun} would explain it:\n"
 }
 
 fn single_line(column: Column, fix: Fix) -> Text {
@@ -72,6 +76,8 @@ fn pair_line(column: Column, first: Fix, second: Fix) -> Text {
 }
 
 fn describe(column: Column, fix: Fix) -> Text {
+  require fix.row < column.entries.size
+
   entry = column.entries[fix.row]
   typed = entry.amount.value()
   right = money(column, typed + fix.change)
@@ -94,6 +100,8 @@ fn summary(column: Column) -> Text {
 }
 
 fn money(column: Column, value: i128) -> Text {
+  require value > i128.min_value()
+
   var text = ""
   amounts.write(edit text, value, column.decimals)
   text

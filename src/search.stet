@@ -1,13 +1,16 @@
 // Finds the slips that would explain a column's difference from its expected total.
-import ./amounts { Amount }
+import ./amounts { Amount, Change }
 import ./columns { Column }
-import ./packed { DigitCount }
+import ./packed { DigitCount, max_value }
 import ./sieves
 import ./slips { Kinds }
 
+// The most that two slips can change is the signs of two of the largest amounts.
+pub type Shortfall = Int where -4 * max_value <= it <= 4 * max_value
+
 // A correction adds `change` to the amount at `row`, which is an index into the column's entries.
 // `kinds` has every kind of slip that it would undo.
-pub data Fix { row: Size, change: Int, kinds: Kinds }
+pub data Fix { row: Size, change: Change, kinds: Kinds }
 
 // Two corrections to one amount. The second applies to the result of the first.
 pub data Chain { first: Fix, second: Fix }
@@ -64,33 +67,30 @@ pub fn chains(column: Column) -> List<Chain> {
 
 // All of an amount's chains end at the same correction, so one is enough. This picks the one whose
 // first step is smallest, and downward in a tie.
-fn find_chain(row: Size, typed: Amount, decimals: DigitCount, change: Int) -> Chain? {
+fn find_chain(row: Size, typed: Amount, decimals: DigitCount, change: Shortfall) -> Chain? {
   claim if result is some(chain) {
     chain.first.row == row
       and chain.second.row == row
       and chain.first.change + chain.second.change == change
   }
 
-  var best: Fix? = none  // This is the second step.
+  var best: Chain? = none
   slips.each_correction(typed, decimals, sieves.everything, (_, halfway) => {
     step = halfway.value() - typed.value()
     kinds = slips.kinds_for(halfway, decimals, change - step)
     if kinds.is_empty() { return }
-    if best is some(other) and is_smaller(change - other.change, step) { return }
-    best = Fix { row, change: change - step, kinds }
+    if best is some(other) and is_smaller(other.first.change, step) { return }
+    first = Fix { row, change: step, kinds: slips.kinds_for(typed, decimals, step) }
+    best = Chain { first, second: Fix { row, change: change - step, kinds } }
   })
 
-  second = try best
-  step = change - second.change
-  Chain { first: Fix { row, change: step, kinds: slips.kinds_for(typed, decimals, step) }, second }
+  best
 }
 
-fn is_smaller(step: Int, other: Int) -> Bool { (step.abs(), step) < (other.abs(), other) }
+fn is_smaller(step: Change, other: Change) -> Bool { (step.abs(), step) < (other.abs(), other) }
 
-// Returns none if there's nothing to explain, or too much: the most that two slips can change is
-// the signs of two of the largest amounts.
-pub fn reachable_shortfall(column: Column) -> Int? {
+// Returns none if there's nothing to explain, or too much.
+pub fn reachable_shortfall(column: Column) -> Shortfall? {
   shortfall = column.shortfall()
-  if shortfall == 0 or shortfall.abs() > 4 * packed.max_value { return none }
-  Int(shortfall)
+  if shortfall == 0 { none } else { Shortfall.of(shortfall) }
 }

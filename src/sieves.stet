@@ -6,7 +6,7 @@
 // neighbors always changes it. A reversed sign negates both remainders.
 part proofs/sieves
 
-import ./amounts { Amount }
+import ./amounts { Amount, Change }
 import ./packed { Digit, Digits, PairPlace, Place }
 
 // The slips that are still worth trying on an amount.
@@ -27,7 +27,7 @@ pub const everything = Sieve {
 }
 
 // Returns the slips whose correction might change the typed amount by this much.
-pub inline fn for_change(typed: Amount, change: Int) -> Sieve {
+pub inline fn for_change(typed: Amount, change: Change) -> Sieve {
   keeps_nines = change % 9 == 0
   keeps_elevens = change % 11 == 0
   right_plus_typed = 2 * typed.value() + change

@@ -1,5 +1,5 @@
 // The kinds of typing slip, and how to undo each of them.
-import ./amounts { Amount }
+import ./amounts { Amount, Change }
 import ./packed { DigitCount, Digits, PairPlace, max_digits }
 import ./sieves { Sieve }
 
@@ -20,7 +20,7 @@ pub fn Kinds.has(self, kind: Kind) -> Bool { @bits & Kinds.of(kind).bits != 0 }
 pub fn Kinds.is_empty(self) -> Bool { @bits == 0 }
 
 // Returns the kinds of slip whose correction would change the typed amount by just this much.
-pub fn kinds_for(typed: Amount, decimals: DigitCount, change: Int) -> Kinds {
+pub fn kinds_for(typed: Amount, decimals: DigitCount, change: Change) -> Kinds {
   wanted = typed.value() + change
   var kinds = Kinds.empty()
   each_correction(typed, decimals, sieves.for_change(typed, change), (kind, right) => {

@@ -91,4 +91,13 @@ proof fn sieve_follows_sums(typed: Amount, right: Digits) {
 
   remainders(typed.digits)
   remainders(right)
+  fall = packed.value(typed.digits) - packed.value(right)
+  prove if 0 <= lost <= 9 { sieve.allows_doubled(lost) } by { names_lost_digit(typed, fall, lost) }
+}
+
+proof fn names_lost_digit(typed: Amount, fall: Change, lost: Digit) {
+  require (fall - lost) % 9 == 0
+  claim for_change(typed, if typed.is_negative { fall } else { -fall }).allows_doubled(lost)
+
+  prove fall.floor_mod(9) == if lost == 9 { 0 } else { lost }
 }
