@@ -1,6 +1,7 @@
 // Packed decimal: sixteen digits in one 64-bit word, four bits each, so that 1905 is 0x1905.
 // A digit's place counts from the right, starting at 0. Moving digits about, as a typing slip
 // does, then takes a few masks and shifts, and no division.
+part proofs/packed
 
 pub const max_digits = 16
 pub const max_value = 9_999_999_999_999_999
@@ -84,6 +85,7 @@ pub fn shift_left(digits: Digits, count: Place) -> Digits? {
 // Drops zeros on the right. Returns none if there aren't that many.
 pub fn shift_right(digits: Digits, count: Place) -> Digits? {
   claim if result is some(shifted) { shift_left(shifted, count) == digits } by bits
+  claim (result is not none) == every at in 0..16 { at >= count or digit(digits, at) == 0 } by bits
 
   if digits & mask_below(count) != 0 { return none }
   digits >> (4 * count)

@@ -2,6 +2,7 @@
 import ./amounts { Amount, Change }
 import ./packed { DigitCount, Digits, PairPlace, max_digits }
 import ./sieves { Sieve }
+import ./typing
 
 pub table Kind  | label: Str {
   swapped_pair  | "swapped pair"

@@ -1,0 +1,61 @@
+// Says what each slip does to an amount, as README.md does, for the claims to use. It's about plain
+// numbers, and runs forward, from the right amount to the typed one. The search does neither.
+part proofs/typing
+
+import ./packed { Digits, PairPlace, Place, max_value, spelled }
+import ./slips { Kind }
+
+// Whether one slip of this kind turns the right amount into the typed one. Both are in units of the
+// last of that many decimal places, and have at most sixteen digits.
+pub spec fn is_slip(kind: Kind, right: Int, typed: Int, decimals: Int) -> Bool {
+  opaque
+  from = right.abs()
+  to = typed.abs()
+  keeps_sign = (right < 0) == (typed < 0)
+  right != typed and from <= max_value and to <= max_value and match kind {
+    :swapped_pair => keeps_sign and any place in 0..15 { is_swap(from, to, place) }
+    :shifted_point => keeps_sign
+      and any count in 1..16 { is_shift(from, to, count) or is_shift(to, from, count) }
+    :doubled_digit => keeps_sign
+      and ((any place in 0..15 { is_double_leftward(from, to, place) })
+        or any place in 1..decimals { is_double_rightward(from, to, place) })
+    :reversed_sign => typed == -right
+  }
+}
+
+// The digit at this place changed places with the one on its left.
+pub spec fn is_swap(from: Int, to: Int, place: Int) -> Bool {
+  opaque
+  every at in 0..16 {
+    digit_at(to, at)
+      == digit_at(from, if at == place { at + 1 } else if at == place + 1 { place } else { at })
+  }
+}
+
+// The point moved this many places to the right.
+pub spec fn is_shift(from: Int, to: Int, count: Int) -> Bool {
+  opaque
+  to == from * pow10(count)
+}
+
+// The digit at this place was typed twice, which pushed those before it to the left.
+pub spec fn is_double_leftward(from: Int, to: Int, place: Int) -> Bool {
+  opaque
+  digit_at(from, 15) == 0 and every at in 0..16 {
+    digit_at(to, at) == digit_at(from, if at <= place { at } else { at - 1 })
+  }
+}
+
+// It pushed those after it to the right instead, in place of a last zero that wasn't typed.
+pub spec fn is_double_rightward(from: Int, to: Int, place: Int) -> Bool {
+  opaque
+  digit_at(from, 0) == 0 and every at in 0..16 {
+    digit_at(to, at) == digit_at(from, if at >= place { at } else { at + 1 })
+  }
+}
+
+// Places count from the right, starting at 0.
+pub spec fn digit_at(number: Int, place: Int) -> Int {
+  opaque
+  number / pow10(place) % 10
+}
