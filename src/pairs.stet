@@ -4,8 +4,7 @@
 // The number of pairs can grow as the square of the column's size, so they're kept as ranges.
 import ./columns { Column }
 import ./search { Fix, Shortfall }
-import ./sieves
-import ./slips { Kinds }
+import ./slips { Correction, Kinds }
 
 // The fix at `first` makes a pair with each of the fixes in `start..end`, which are on later lines.
 data Match { first: Size, start: Size, end: Size }
@@ -67,7 +66,7 @@ fn possible_fixes(column: Column) -> List<Fix> {
 
     row_start = fixes.size
     typed = entry.amount.value()
-    slips.each_correction(entry.amount, column.decimals, sieves.everything, (kind, right) => {
+    for Correction { kind, right } in slips.corrections(entry.amount, column.decimals) {
       invariant rows_ascend(fixes) and every fix in fixes { fix.row <= row }
 
       change = right.value() - typed
@@ -76,7 +75,7 @@ fn possible_fixes(column: Column) -> List<Fix> {
       } else {
         fixes.push(Fix { row, change, kinds: Kinds.of(kind) })
       }
-    })
+    }
   }
 
   fixes

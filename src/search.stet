@@ -2,7 +2,6 @@
 import ./amounts { Amount, Change }
 import ./columns { Column }
 import ./packed { DigitCount, max_value }
-import ./sieves
 import ./slips { Kinds }
 
 // The most that two slips can change is the signs of two of the largest amounts.
@@ -75,14 +74,15 @@ fn find_chain(row: Size, typed: Amount, decimals: DigitCount, change: Shortfall)
   }
 
   var best: Chain? = none
-  slips.each_correction(typed, decimals, sieves.everything, (_, halfway) => {
+  for correction in slips.corrections(typed, decimals) {
+    halfway = correction.right
     step = halfway.value() - typed.value()
     kinds = slips.kinds_for(halfway, decimals, change - step)
-    if kinds.is_empty() { return }
-    if best is some(other) and is_smaller(other.first.change, step) { return }
+    if kinds.is_empty() { continue }
+    if best is some(other) and is_smaller(other.first.change, step) { continue }
     first = Fix { row, change: step, kinds: slips.kinds_for(typed, decimals, step) }
     best = Chain { first, second: Fix { row, change: change - step, kinds } }
-  })
+  }
 
   best
 }

@@ -20,79 +20,103 @@ pub fn Kinds.union(self, other: Kinds) -> Kinds { Kinds { bits: @bits | other.bi
 pub fn Kinds.has(self, kind: Kind) -> Bool { @bits & Kinds.of(kind).bits != 0 }
 pub fn Kinds.is_empty(self) -> Bool { @bits == 0 }
 
+// An amount that one slip of this kind would have turned into the typed one.
+pub data Correction { kind: Kind, right: Amount }
+
+// What to look for. If `wanted` has a value, only corrections to that value are kept.
+data Query { typed: Amount, decimals: DigitCount, wanted: Int?, sieve: Sieve }
+
 // Returns the kinds of slip whose correction would change the typed amount by just this much.
 pub fn kinds_for(typed: Amount, decimals: DigitCount, change: Change) -> Kinds {
-  wanted = typed.value() + change
+  sieve = sieves.for_change(typed, change)
   var kinds = Kinds.empty()
-  each_correction(typed, decimals, sieves.for_change(typed, change), (kind, right) => {
-    if right.value() == wanted { kinds = kinds.union(Kinds.of(kind)) }
-  })
+  for found in find(Query { typed, decimals, wanted: typed.value() + change, sieve }) {
+    kinds = kinds.union(Kinds.of(found.kind))
+  }
 
   kinds
 }
 
-// Calls visit with each other amount that one slip would have turned into the typed one, for the
-// slips that pass the sieve. An amount may come up more than once, as 0.90 does for 9.00.
-pub inline fn each_correction(
-  typed: Amount,
-  decimals: DigitCount,
-  sieve: Sieve,
-  visit: fn(Kind, Amount),
-) {
-  digits = typed.digits
-  if digits == 0 { return }
-
-  each_swap(digits, sieve, right => visit(:swapped_pair, Amount { ..typed, digits: right }))
-  each_shift(digits, sieve, right => visit(:shifted_point, Amount { ..typed, digits: right }))
-  each_double(digits, decimals, sieve, right => {
-    visit(:doubled_digit, Amount { ..typed, digits: right })
-  })
-
-  if sieve.sign {
-    visit(:reversed_sign, Amount { ..typed, is_negative: not typed.is_negative })
-  }
+// Returns each other amount that one slip would have turned into the typed one. An amount may come
+// up more than once, as 0.90 does for 9.00.
+pub fn corrections(typed: Amount, decimals: DigitCount) -> List<Correction> {
+  find(Query { typed, decimals, wanted: none, sieve: sieves.everything })
 }
 
-inline fn each_swap(digits: Digits, sieve: Sieve, visit: fn(Digits)) {
-  if not sieve.swaps { return }
+inline fn find(query: Query) -> List<Correction> {
+  typed = query.typed
+  var found = List<Correction>()
+  if typed.digits == 0 { return found }
+  if query.wanted is none { found.reserve(2 * max_digits) }
+
+  add_swaps(edit found, query)
+  add_shifts(edit found, query)
+  add_doubles(edit found, query)
+  if query.sieve.sign {
+    add(edit found, query, :reversed_sign, Amount { ..typed, is_negative: not typed.is_negative })
+  }
+
+  found
+}
+
+inline fn add_swaps(edit found: List<Correction>, query: Query) {
+  if not query.sieve.swaps { return }
 
   // The first digit can swap with a zero in front of it, since 50.25 typed as 05.25 reads as 5.25.
+  digits = query.typed.digits
   for place in 0..min(packed.width(digits), max_digits - 1) {
     swapped = packed.swap_pair(digits, place)
-    if swapped != digits { visit(swapped) }
+    if swapped != digits {
+      add(edit found, query, :swapped_pair, query.with_digits(swapped))
+    }
   }
 }
 
-inline fn each_shift(digits: Digits, sieve: Sieve, visit: fn(Digits)) {
+inline fn add_shifts(edit found: List<Correction>, query: Query) {
+  sieve = query.sieve
   if not (sieve.odd_shifts or sieve.even_shifts) { return }
 
   for count in 1..max_digits {
-    larger = packed.shift_left(digits, count) else break
-    if sieve.allows_shift(count) { visit(larger) }
+    larger = packed.shift_left(query.typed.digits, count) else break
+    if not sieve.allows_shift(count) { continue }
+    add(edit found, query, :shifted_point, query.with_digits(larger))
   }
 
   for count in 1..max_digits {
-    smaller = packed.shift_right(digits, count) else break
-    if sieve.allows_shift(count) { visit(smaller) }
+    smaller = packed.shift_right(query.typed.digits, count) else break
+    if not sieve.allows_shift(count) { continue }
+    add(edit found, query, :shifted_point, query.with_digits(smaller))
   }
 }
 
-inline fn each_double(digits: Digits, decimals: DigitCount, sieve: Sieve, visit: fn(Digits)) {
+inline fn add_doubles(edit found: List<Correction>, query: Query) {
+  digits = query.typed.digits
+
   // The extra digit pushed those before it to the left: 12.50 became 122.50, or 125.50 on an
   // adding machine, which places the point itself.
   for place in 0..packed.width(digits) - 1 {
-    if may_be_doubled(digits, place, sieve) {
-      visit(packed.remove_closing_from_left(digits, place))
-    }
+    if not may_be_doubled(digits, place, query.sieve) { continue }
+    shorter = packed.remove_closing_from_left(digits, place)
+    add(edit found, query, :doubled_digit, query.with_digits(shorter))
   }
 
   // After a point that was typed, it pushed the rest to the right instead: 12.5 became 12.55.
-  for place in 0..decimals - 1 {
-    if not may_be_doubled(digits, place, sieve) { continue }
+  for place in 0..query.decimals - 1 {
+    if not may_be_doubled(digits, place, query.sieve) { continue }
     shorter = packed.remove_closing_from_right(digits, place)
-    if shorter != digits { visit(shorter) }
+    if shorter != digits {
+      add(edit found, query, :doubled_digit, query.with_digits(shorter))
+    }
   }
 }
+
+inline fn add(edit found: List<Correction>, query: Query, kind: Kind, right: Amount) {
+  if query.wanted is none or query.wanted == right.value() {
+    found.push(Correction { kind, right })
+  }
+}
+
+fn Query.with_digits(self, digits: Digits) -> Amount { Amount { ..@typed, digits } }
 
 fn may_be_doubled(digits: Digits, place: PairPlace, sieve: Sieve) -> Bool {
   digit = packed.digit(digits, place)

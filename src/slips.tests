@@ -4,9 +4,9 @@ fn amount_of(value: Int) -> Amount { amounts.parse("{value}").amount }
 
 fn corrections_of(typed: Int, decimals: DigitCount = 2) -> List<(Int, Text)> {
   var found = List<(Int, Text)>()
-  each_correction(amount_of(typed), decimals, sieves.everything, (kind, right) => {
+  for Correction { kind, right } in corrections(amount_of(typed), decimals) {
     found.push_unique((right.value(), copy kind.label))
-  })
+  }
 
   found.sorted()
 }
@@ -80,8 +80,8 @@ test "each digit, doubled at each place, on either side of the point" {
 test "the remainders rule out no slip in any amount up to 1,000.00" {
   for value in -1000_00..=1000_00 {
     typed = amount_of(value)
-    each_correction(typed, 2, sieves.everything, (kind, right) => {
+    for Correction { kind, right } in corrections(typed, 2) {
       expect kinds_for(typed, 2, right.value() - value).has(kind)
-    })
+    }
   }
 }
