@@ -22,7 +22,12 @@ pub fn is_decimal(word: u64) -> Bool {
 pub fn digit(digits: Digits, place: Place) -> Digit { Int((digits >> (4 * place)) & 0xf) }
 
 // Returns the number of digits, without leading zeros.
-pub fn width(digits: Digits) -> DigitCount { (digits.bit_width() + 3) / 4 }
+pub fn width(digits: Digits) -> DigitCount {
+  claim every at in 0..16 { at < result or digit(digits, at) == 0 } by bits
+  claim result == 0 or digit(digits, result - 1) != 0 by bits
+
+  (digits.bit_width() + 3) / 4
+}
 
 // Returns the number that the digits spell. Each step joins neighboring groups across the whole
 // word at once: into twos, fours, eights and then all sixteen.
@@ -49,6 +54,10 @@ pub fn value(digits: Digits) -> Int {
 
 // The number that the digits spell, place by place.
 pub spec fn spelled(digits: Digits) -> Int {
+  opaque
+
+  claim 0 <= result <= max_value
+
   four_digits(digits, 0)
     + 10_000 * four_digits(digits, 4)
     + 100_000_000 * four_digits(digits, 8)

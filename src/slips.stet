@@ -1,8 +1,10 @@
 // The kinds of typing slip, and how to undo each of them.
+part proofs/slips
+
 import ./amounts { Amount, Change }
-import ./packed { DigitCount, Digits, PairPlace, max_digits }
+import ./packed { DigitCount, Digits, PairPlace, Place, max_digits }
 import ./sieves { Sieve }
-import ./typing
+import ./typing { is_slip }
 
 pub table Kind  | label: Str {
   swapped_pair  | "swapped pair"
@@ -24,10 +26,16 @@ pub fn Kinds.is_empty(self) -> Bool { @bits == 0 }
 pub data Correction { kind: Kind, right: Amount }
 
 // What to look for. If `wanted` has a value, only corrections to that value are kept.
-data Query { typed: Amount, decimals: DigitCount, wanted: Int?, sieve: Sieve }
+type Query { typed: Amount, decimals: DigitCount, wanted: Int?, sieve: Sieve }
 
 // Returns the kinds of slip whose correction would change the typed amount by just this much.
 pub fn kinds_for(typed: Amount, decimals: DigitCount, change: Change) -> Kinds {
+  claim every kind: Kind {
+    if result.has(kind) {
+      is_slip(kind, typed.value() + change, typed.value(), decimals)
+    }
+  }
+
   sieve = sieves.for_change(typed, change)
   var kinds = Kinds.empty()
   for found in find(Query { typed, decimals, wanted: typed.value() + change, sieve }) {
@@ -40,10 +48,16 @@ pub fn kinds_for(typed: Amount, decimals: DigitCount, change: Change) -> Kinds {
 // Returns each other amount that one slip would have turned into the typed one. An amount may come
 // up more than once, as 0.90 does for 9.00.
 pub fn corrections(typed: Amount, decimals: DigitCount) -> List<Correction> {
+  claim every found in result {
+    is_slip(found.kind, found.right.value(), typed.value(), decimals)
+  }
+
   find(Query { typed, decimals, wanted: none, sieve: sieves.everything })
 }
 
 inline fn find(query: Query) -> List<Correction> {
+  claim all_fit(result, query)
+
   typed = query.typed
   var found = List<Correction>()
   if typed.digits == 0 { return found }
@@ -53,6 +67,7 @@ inline fn find(query: Query) -> List<Correction> {
   add_shifts(edit found, query)
   add_doubles(edit found, query)
   if query.sieve.sign {
+    proof reversal_is_slip(query)
     add(edit found, query, :reversed_sign, Amount { ..typed, is_negative: not typed.is_negative })
   }
 
@@ -60,11 +75,17 @@ inline fn find(query: Query) -> List<Correction> {
 }
 
 inline fn add_swaps(edit found: List<Correction>, query: Query) {
+  proved require query.typed.digits != 0
+  claim extends(found, old found, query)
+
   if not query.sieve.swaps { return }
 
   // The first digit can swap with a zero in front of it, since 50.25 typed as 05.25 reads as 5.25.
   digits = query.typed.digits
   for place in 0..min(packed.width(digits), max_digits - 1) {
+    invariant extends(found, old found, query)
+
+    proof swap_is_slip(query, place)
     swapped = packed.swap_pair(digits, place)
     if swapped != digits {
       add(edit found, query, :swapped_pair, query.with_digits(swapped))
@@ -73,36 +94,54 @@ inline fn add_swaps(edit found: List<Correction>, query: Query) {
 }
 
 inline fn add_shifts(edit found: List<Correction>, query: Query) {
+  proved require query.typed.digits != 0
+  claim extends(found, old found, query)
+
   sieve = query.sieve
   if not (sieve.odd_shifts or sieve.even_shifts) { return }
 
   for count in 1..max_digits {
+    invariant extends(found, old found, query)
+
     larger = packed.shift_left(query.typed.digits, count) else break
     if not sieve.allows_shift(count) { continue }
+    proof shift_is_slip(query, count, larger)
     add(edit found, query, :shifted_point, query.with_digits(larger))
   }
 
   for count in 1..max_digits {
+    invariant extends(found, old found, query)
+
     smaller = packed.shift_right(query.typed.digits, count) else break
     if not sieve.allows_shift(count) { continue }
+    proof shift_is_slip(query, count, smaller)
     add(edit found, query, :shifted_point, query.with_digits(smaller))
   }
 }
 
 inline fn add_doubles(edit found: List<Correction>, query: Query) {
+  proved require query.typed.digits != 0
+  claim extends(found, old found, query)
+
   digits = query.typed.digits
 
   // The extra digit pushed those before it to the left: 12.50 became 122.50, or 125.50 on an
   // adding machine, which places the point itself.
   for place in 0..packed.width(digits) - 1 {
+    invariant extends(found, old found, query)
+
     if not may_be_doubled(digits, place, query.sieve) { continue }
+    proof removal_from_left_is_slip(query, place)
     shorter = packed.remove_closing_from_left(digits, place)
     add(edit found, query, :doubled_digit, query.with_digits(shorter))
   }
 
   // After a point that was typed, it pushed the rest to the right instead: 12.5 became 12.55.
   for place in 0..query.decimals - 1 {
+    invariant extends(found, old found, query)
+
     if not may_be_doubled(digits, place, query.sieve) { continue }
+    proof removal_from_right_is_slip(query, place)
     shorter = packed.remove_closing_from_right(digits, place)
     if shorter != digits {
       add(edit found, query, :doubled_digit, query.with_digits(shorter))
@@ -111,6 +150,9 @@ inline fn add_doubles(edit found: List<Correction>, query: Query) {
 }
 
 inline fn add(edit found: List<Correction>, query: Query, kind: Kind, right: Amount) {
+  proved require query.is_undone_by(kind, right)
+  claim extends(found, old found, query)
+
   if query.wanted is none or query.wanted == right.value() {
     found.push(Correction { kind, right })
   }

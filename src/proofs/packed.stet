@@ -63,3 +63,20 @@ spec fn spelled_below(digits: Digits, place: Int) -> Int {
   if place == 0 { return 0 }
   digit(digits, place - 1) * pow10(place - 1) + spelled_below(digits, place - 1)
 }
+
+pub proof fn spelling_is_unique(digits: Digits, other: Digits) {
+  claim (spelled(digits) == spelled(other)) == (digits == other)
+
+  if spelled(digits) == spelled(other) {
+    prove every at in 0..16 { digit(digits, at) == digit(other, at) } by {
+      digit_is_spelled(digits, at)
+      digit_is_spelled(other, at)
+    }
+
+    words_follow_digits(digits, other)
+  }
+}
+
+proof fn words_follow_digits(digits: Digits, other: Digits) {
+  claim if every at in 0..16 { digit(digits, at) == digit(other, at) } { digits == other } by bits
+}
