@@ -71,7 +71,7 @@ fn possible_fixes(column: Column) -> List<Fix> {
 
       change = right.value() - typed
       if edit fixes[row_start..].first_where(fix => fix.change == change) is some(same) {
-        same.kinds = same.kinds.union(Kinds.of(kind))
+        same.kinds = same.kinds.adding(kind)
       } else {
         fixes.push(Fix { row, change, kinds: Kinds.of(kind) })
       }

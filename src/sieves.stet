@@ -42,6 +42,13 @@ pub inline fn for_change(typed: Amount, change: Change) -> Sieve {
   }
 }
 
+// Whether this is the sieve for a correction of the typed amount to the right one.
+pub spec fn is_for(sieve: Sieve, typed: Amount, right: Int) -> Bool {
+  opaque
+  change = right - typed.value()
+  change.abs() <= 6 * packed.max_value and sieve == for_change(typed, change)
+}
+
 pub fn Sieve.allows_shift(self, count: Int) -> Bool {
   if count % 2 == 0 { @even_shifts } else { @odd_shifts }
 }

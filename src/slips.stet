@@ -1,5 +1,5 @@
 // The kinds of typing slip, and how to undo each of them.
-part proofs/slips
+part proofs/slips, proofs/coverage
 
 import ./amounts { Amount, Change }
 import ./packed { DigitCount, Digits, PairPlace, Place, max_digits }
@@ -15,31 +15,63 @@ pub table Kind  | label: Str {
 
 // A set of kinds, with a bit for each.
 pub type Kinds { bits: u8 = 0 }
+  claim @bits < 16
 
-pub fn Kinds.empty() -> Kinds { Kinds {} }
+pub fn Kinds.empty() -> Kinds {
+  claim every kind: Kind { not result.has(kind) }
+
+  Kinds {}
+}
+
 pub fn Kinds.of(kind: Kind) -> Kinds { Kinds { bits: u8(1) << Int(kind) } }
-pub fn Kinds.union(self, other: Kinds) -> Kinds { Kinds { bits: @bits | other.bits } }
+
+pub fn Kinds.adding(self, added: Kind) -> Kinds {
+  claim every kind: Kind { result.has(kind) == (@has(kind) or kind == added) }
+
+  Kinds { bits: @bits | Kinds.of(added).bits }
+}
+
 pub fn Kinds.has(self, kind: Kind) -> Bool { @bits & Kinds.of(kind).bits != 0 }
-pub fn Kinds.is_empty(self) -> Bool { @bits == 0 }
+
+pub fn Kinds.is_empty(self) -> Bool {
+  claim result
+    == not (@has(:swapped_pair)
+      or @has(:shifted_point)
+      or @has(:doubled_digit)
+      or @has(:reversed_sign))
+
+  @bits == 0
+}
 
 // An amount that one slip of this kind would have turned into the typed one.
 pub data Correction { kind: Kind, right: Amount }
 
+pub spec fn lists(found: [Correction], kind: Kind, right: Int) -> Bool {
+  any each in found { each.kind == kind and each.right.value() == right }
+}
+
 // What to look for. If `wanted` has a value, only corrections to that value are kept.
 type Query { typed: Amount, decimals: DigitCount, wanted: Int?, sieve: Sieve }
+  claim match @wanted {
+    some(wanted) => sieves.is_for(@sieve, @typed, wanted)
+    none => @sieve == sieves.everything
+  }
 
 // Returns the kinds of slip whose correction would change the typed amount by just this much.
 pub fn kinds_for(typed: Amount, decimals: DigitCount, change: Change) -> Kinds {
   claim every kind: Kind {
-    if result.has(kind) {
-      is_slip(kind, typed.value() + change, typed.value(), decimals)
-    }
+    result.has(kind) == is_slip(kind, typed.value() + change, typed.value(), decimals)
   }
 
   sieve = sieves.for_change(typed, change)
+  found = find(Query { typed, decimals, wanted: typed.value() + change, sieve })
   var kinds = Kinds.empty()
-  for found in find(Query { typed, decimals, wanted: typed.value() + change, sieve }) {
-    kinds = kinds.union(Kinds.of(found.kind))
+  for at, correction in found {
+    invariant every kind: Kind {
+      kinds.has(kind) == any i in 0..at { found[i].kind == kind }
+    }
+
+    kinds = kinds.adding(correction.kind)
   }
 
   kinds
@@ -52,14 +84,22 @@ pub fn corrections(typed: Amount, decimals: DigitCount) -> List<Correction> {
     is_slip(found.kind, found.right.value(), typed.value(), decimals)
   }
 
+  claim every kind: Kind {
+    every right: Int {
+      if is_slip(kind, right, typed.value(), decimals) { lists(result, kind, right) }
+    }
+  }
+
   find(Query { typed, decimals, wanted: none, sieve: sieves.everything })
 }
 
 inline fn find(query: Query) -> List<Correction> {
   claim all_fit(result, query)
+  claim every kind: Kind { misses_none(result, query, kind) }
 
   typed = query.typed
   var found = List<Correction>()
+  proof if typed.digits == 0 { nothing_is_missed(found, query) }
   if typed.digits == 0 { return found }
   if query.wanted is none { found.reserve(2 * max_digits) }
 
@@ -71,12 +111,14 @@ inline fn find(query: Query) -> List<Correction> {
     add(edit found, query, :reversed_sign, Amount { ..typed, is_negative: not typed.is_negative })
   }
 
+  proof nothing_is_missed(found, query)
   found
 }
 
 inline fn add_swaps(edit found: List<Correction>, query: Query) {
   proved require query.typed.digits != 0
   claim extends(found, old found, query)
+  claim tried_swaps(found, query, 15)
 
   if not query.sieve.swaps { return }
 
@@ -84,6 +126,7 @@ inline fn add_swaps(edit found: List<Correction>, query: Query) {
   digits = query.typed.digits
   for place in 0..min(packed.width(digits), max_digits - 1) {
     invariant extends(found, old found, query)
+    invariant tried_swaps(found, query, place)
 
     proof swap_is_slip(query, place)
     swapped = packed.swap_pair(digits, place)
@@ -91,17 +134,23 @@ inline fn add_swaps(edit found: List<Correction>, query: Query) {
       add(edit found, query, :swapped_pair, query.with_digits(swapped))
     }
   }
+
+  prove every place in packed.width(digits)..15 { packed.swap_pair(digits, place) == digits } by {
+    packed.zeros_stay(digits, place)
+  }
 }
 
 inline fn add_shifts(edit found: List<Correction>, query: Query) {
   proved require query.typed.digits != 0
   claim extends(found, old found, query)
+  claim tried_left_shifts(found, query, 16) and tried_right_shifts(found, query, 16)
 
   sieve = query.sieve
   if not (sieve.odd_shifts or sieve.even_shifts) { return }
 
   for count in 1..max_digits {
     invariant extends(found, old found, query)
+    invariant tried_left_shifts(found, query, count)
 
     larger = packed.shift_left(query.typed.digits, count) else break
     if not sieve.allows_shift(count) { continue }
@@ -111,6 +160,7 @@ inline fn add_shifts(edit found: List<Correction>, query: Query) {
 
   for count in 1..max_digits {
     invariant extends(found, old found, query)
+    invariant tried_left_shifts(found, query, 16) and tried_right_shifts(found, query, count)
 
     smaller = packed.shift_right(query.typed.digits, count) else break
     if not sieve.allows_shift(count) { continue }
@@ -122,6 +172,8 @@ inline fn add_shifts(edit found: List<Correction>, query: Query) {
 inline fn add_doubles(edit found: List<Correction>, query: Query) {
   proved require query.typed.digits != 0
   claim extends(found, old found, query)
+  claim tried_removals_from_left(found, query, 15)
+  claim tried_removals_from_right(found, query, query.decimals - 1)
 
   digits = query.typed.digits
 
@@ -129,6 +181,7 @@ inline fn add_doubles(edit found: List<Correction>, query: Query) {
   // adding machine, which places the point itself.
   for place in 0..packed.width(digits) - 1 {
     invariant extends(found, old found, query)
+    invariant tried_removals_from_left(found, query, place)
 
     if not may_be_doubled(digits, place, query.sieve) { continue }
     proof removal_from_left_is_slip(query, place)
@@ -136,9 +189,18 @@ inline fn add_doubles(edit found: List<Correction>, query: Query) {
     add(edit found, query, :doubled_digit, query.with_digits(shorter))
   }
 
+  prove every place in max(packed.width(digits) - 1, 0)..15 {
+    packed.digit(digits, place) != packed.digit(digits, place + 1)
+      or packed.remove_closing_from_left(digits, place) == digits
+  } by {
+    packed.zeros_stay(digits, place)
+  }
+
   // After a point that was typed, it pushed the rest to the right instead: 12.5 became 12.55.
   for place in 0..query.decimals - 1 {
     invariant extends(found, old found, query)
+    invariant tried_removals_from_left(found, query, 15)
+    invariant tried_removals_from_right(found, query, place)
 
     if not may_be_doubled(digits, place, query.sieve) { continue }
     proof removal_from_right_is_slip(query, place)
@@ -152,6 +214,7 @@ inline fn add_doubles(edit found: List<Correction>, query: Query) {
 inline fn add(edit found: List<Correction>, query: Query, kind: Kind, right: Amount) {
   proved require query.is_undone_by(kind, right)
   claim extends(found, old found, query)
+  claim has_tried(found, query, kind, right)
 
   if query.wanted is none or query.wanted == right.value() {
     found.push(Correction { kind, right })

@@ -80,3 +80,10 @@ pub proof fn spelling_is_unique(digits: Digits, other: Digits) {
 proof fn words_follow_digits(digits: Digits, other: Digits) {
   claim if every at in 0..16 { digit(digits, at) == digit(other, at) } { digits == other } by bits
 }
+
+// Swapping or removing the zeros in front of a number changes nothing.
+pub proof fn zeros_stay(digits: Digits, place: PairPlace) {
+  claim if place >= width(digits) {
+    swap_pair(digits, place) == digits and remove_closing_from_left(digits, place) == digits
+  } by bits
+}

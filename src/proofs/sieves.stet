@@ -46,7 +46,7 @@ pub proof fn signs_pass(typed: Amount) {
   ).sign
 }
 
-spec fn sieve_for(typed: Amount, right: Digits) -> Sieve {
+pub spec fn sieve_for(typed: Amount, right: Digits) -> Sieve {
   for_change(typed, Amount { ..typed, digits: right }.value() - typed.value())
 }
 

@@ -1,4 +1,4 @@
-// Proves that what the search finds is just what typing.is_slip allows.
+// Proves that each correction that the search finds undoes a real slip.
 part of slips
 
 spec fn Query.is_undone_by(self, kind: Kind, right: Amount) -> Bool {
@@ -15,7 +15,8 @@ spec fn all_fit(found: [Correction], query: Query) -> Bool {
 
 // Nothing was lost, and all that was added fits.
 spec fn extends(found: [Correction], earlier: [Correction], query: Query) -> Bool {
-  earlier.is_prefix_of(found) and (not all_fit(earlier, query) or all_fit(found, query))
+  (every each in earlier { found.has(each) })
+    and (not all_fit(earlier, query) or all_fit(found, query))
 }
 
 proof fn reversal_is_slip(query: Query) {
