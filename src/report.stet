@@ -55,13 +55,13 @@ fn heading(count: i128, singular: Str, plural: Str) -> Text {
 }
 
 fn single_line(column: Column, fix: Fix) -> Text {
-  proved require search.balances(column, fix)
+  proved require search.balances(column, fix) and search.is_real(column, fix)
 
   "  {describe(column, fix)}\n"
 }
 
 fn chain_line(column: Column, chain: Chain) -> Text {
-  proved require chain.first.row == chain.second.row
+  proved require search.is_real_chain(column, chain)
   proved require search.both_balance(column, chain.first, chain.second)
 
   typed = column.entries[chain.first.row].amount.value()

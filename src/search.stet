@@ -1,8 +1,11 @@
 // Finds the slips that would explain a column's difference from its expected total.
+part proofs/search
+
 import ./amounts { Amount, Change }
 import ./columns { Column }
 import ./packed { DigitCount, max_value }
-import ./slips { Kinds }
+import ./slips { Kind, Kinds }
+import ./typing { is_any_slip, is_slip, needs_two_slips }
 
 // The most that two slips can change is the signs of two of the largest amounts.
 pub type Shortfall = Int where -4 * max_value <= it <= 4 * max_value
@@ -26,7 +29,51 @@ pub spec fn both_balance(column: Column, first: Fix, second: Fix) -> Bool {
     and corrected(corrected(values_of(column), first), second).sum() == column.expected
 }
 
-spec fn values_of(column: Column) -> [Int] { column.entries.map(entry => entry.amount.value()) }
+// Whether the fix undoes a slip in this typed amount, and names just the kinds that it could be.
+pub spec fn undoes_slip(fix: Fix, typed: Int, decimals: Int) -> Bool {
+  is_any_slip(typed + fix.change, typed, decimals) and every kind: Kind {
+    fix.kinds.has(kind) == is_slip(kind, typed + fix.change, typed, decimals)
+  }
+}
+
+// The same, of the amount that's in its row.
+pub spec fn is_real(column: Column, fix: Fix) -> Bool {
+  fix.row < column.entries.size and undoes_slip(fix, value_at(column, fix.row), column.decimals)
+}
+
+pub spec fn is_real_chain(column: Column, chain: Chain) -> Bool {
+  chain.first.row == chain.second.row
+    and is_real(column, chain.first)
+    and undoes_slip(
+      chain.second,
+      value_at(column, chain.first.row) + chain.first.change,
+      column.decimals,
+    )
+}
+
+// Whether one slip, of any kind, would have put the row's amount in place of the right one.
+pub spec fn may_be(column: Column, row: Int, right: Int) -> Bool {
+  0 <= row < column.entries.size and is_any_slip(right, value_at(column, row), column.decimals)
+}
+
+// Whether the column would add up to the expected total with this amount in the row.
+pub spec fn balances_with(column: Column, row: Int, right: Int) -> Bool {
+  0 <= row < column.entries.size
+    and values_of(column).with_item_at(row, right).sum() == column.expected
+}
+
+// Whether the fix changes the row's amount to the right one.
+pub spec fn Fix.gives(self, column: Column, row: Int, right: Int) -> Bool {
+  @row == row and row < column.entries.size and value_at(column, row) + @change == right
+}
+
+pub spec fn value_at(column: Column, row: Int) -> Int {
+  require 0 <= row < column.entries.size
+
+  column.entries[row].amount.value()
+}
+
+pub spec fn values_of(column: Column) -> [Int] { column.entries.map(entry => entry.amount.value()) }
 
 spec fn corrected(values: [Int], fix: Fix) -> [Int] {
   require fix.row < values.size
@@ -36,11 +83,34 @@ spec fn corrected(values: [Int], fix: Fix) -> [Int] {
 
 // Returns each correction that would make the total right by itself, in the column's order.
 pub fn singles(column: Column) -> List<Fix> {
-  claim every fix in result { balances(column, fix) }
+  claim every fix in result { balances(column, fix) and is_real(column, fix) }
 
+  // No single slip that fits is left out.
+  claim every row in 0..column.entries.size {
+    every right: Int {
+      if may_be(column, row, right) and balances_with(column, row, right) {
+        any fix in result { fix.gives(column, row, right) }
+      }
+    }
+  }
+
+  claim every at in 1..result.size { result[at - 1].row < result[at].row }
+
+  proof one_amount_balances(column)
   change = reachable_shortfall(column) else return []
   var fixes = List<Fix>()
   for row, entry in column.entries {
+    invariant every fix in fixes {
+      fix.row < row and fix.change == change and is_real(column, fix)
+    }
+
+    invariant every at in 1..fixes.size { fixes[at - 1].row < fixes[at].row }
+    invariant every done in 0..row {
+      if may_be(column, done, value_at(column, done) + change) {
+        any fix in fixes { fix.row == done }
+      }
+    }
+
     kinds = slips.kinds_for(entry.amount, column.decimals, change)
     if not kinds.is_empty() { fixes.push(Fix { row, change, kinds }) }
   }
@@ -51,12 +121,43 @@ pub fn singles(column: Column) -> List<Fix> {
 // Returns a chain for each amount that two slips would put right, and one wouldn't.
 pub fn chains(column: Column) -> List<Chain> {
   claim every chain in result {
-    chain.first.row == chain.second.row and both_balance(column, chain.first, chain.second)
+    is_real_chain(column, chain) and both_balance(column, chain.first, chain.second)
   }
 
+  claim every chain in result {
+    not may_be(
+      column,
+      chain.first.row,
+      value_at(column, chain.first.row) + chain.first.change + chain.second.change,
+    )
+  }
+
+  claim every row in 0..column.entries.size {
+    every right: Int {
+      if needs_two_slips(right, value_at(column, row), column.decimals)
+          and balances_with(column, row, right) {
+        any chain in result { chain.first.row == row }
+      }
+    }
+  }
+
+  proof one_amount_balances(column)
   change = reachable_shortfall(column) else return []
   var found = List<Chain>()
   for row, entry in column.entries {
+    invariant every chain in found {
+      is_real_chain(column, chain)
+        and chain.first.change + chain.second.change == change
+        and not may_be(column, chain.first.row, value_at(column, chain.first.row) + change)
+    }
+
+    invariant every done in 0..row {
+      typed = value_at(column, done)
+      if needs_two_slips(typed + change, typed, column.decimals) {
+        any chain in found { chain.first.row == done }
+      }
+    }
+
     if not slips.kinds_for(entry.amount, column.decimals, change).is_empty() { continue }
     if find_chain(row, entry.amount, column.decimals, change) is some(chain) { found.push(chain) }
   }
@@ -67,14 +168,17 @@ pub fn chains(column: Column) -> List<Chain> {
 // All of an amount's chains end at the same correction, so one is enough. This picks the one whose
 // first step is smallest, and downward in a tie.
 fn find_chain(row: Size, typed: Amount, decimals: DigitCount, change: Shortfall) -> Chain? {
-  claim if result is some(chain) {
-    chain.first.row == row
-      and chain.second.row == row
-      and chain.first.change + chain.second.change == change
-  }
+  claim if result is some(chain) { is_chain_for(chain, row, typed.value(), decimals, change) }
+  claim if needs_two_slips(typed.value() + change, typed.value(), decimals) { result is not none }
 
+  corrections = slips.corrections(typed, decimals)
   var best: Chain? = none
-  for correction in slips.corrections(typed, decimals) {
+  for at, correction in corrections {
+    invariant if best is some(chain) { is_chain_for(chain, row, typed.value(), decimals, change) }
+    invariant best is not none or every i in 0..at {
+      not is_any_slip(typed.value() + change, corrections[i].right.value(), decimals)
+    }
+
     halfway = correction.right
     step = halfway.value() - typed.value()
     kinds = slips.kinds_for(halfway, decimals, change - step)

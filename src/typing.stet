@@ -9,6 +9,11 @@ import ./slips { Kind }
 // last of that many decimal places, and have at most sixteen digits.
 pub spec fn is_slip(kind: Kind, right: Int, typed: Int, decimals: Int) -> Bool {
   opaque
+
+  claim if result {
+    right != typed and right.abs() <= max_value and typed.abs() <= max_value
+  }
+
   from = right.abs()
   to = typed.abs()
   keeps_sign = (right < 0) == (typed < 0)
@@ -20,6 +25,20 @@ pub spec fn is_slip(kind: Kind, right: Int, typed: Int, decimals: Int) -> Bool {
       and ((any place in 0..15 { is_double_leftward(from, to, place) })
         or any place in 1..decimals { is_double_rightward(from, to, place) })
     :reversed_sign => typed == -right
+  }
+}
+
+pub spec fn is_any_slip(right: Int, typed: Int, decimals: Int) -> Bool {
+  is_slip(:swapped_pair, right, typed, decimals)
+    or is_slip(:shifted_point, right, typed, decimals)
+    or is_slip(:doubled_digit, right, typed, decimals)
+    or is_slip(:reversed_sign, right, typed, decimals)
+}
+
+// Whether two slips in a row would turn the right amount into the typed one, and fewer wouldn't.
+pub spec fn needs_two_slips(right: Int, typed: Int, decimals: Int) -> Bool {
+  right != typed and not is_any_slip(right, typed, decimals) and any halfway: Int {
+    is_any_slip(right, halfway, decimals) and is_any_slip(halfway, typed, decimals)
   }
 }
 
