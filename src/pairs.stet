@@ -2,9 +2,14 @@
 //
 // Every possible correction is sorted by its change, and one pass from both ends matches them up.
 // The number of pairs can grow as the square of the column's size, so they're kept as ranges.
+part proofs/pairs
+
+import ./amounts { Amount }
 import ./columns { Column }
+import ./packed { DigitCount }
 import ./search { Fix, Shortfall }
-import ./slips { Correction, Kinds }
+import ./slips { Correction, Kind, Kinds }
+import ./typing
 
 // The fix at `first` makes a pair with each of the fixes in `start..end`, which are on later lines.
 data Match { first: Size, start: Size, end: Size }
@@ -23,6 +28,8 @@ pub fn find(column: Column) -> Pairs {
           and search.both_balance(column, result.fixes[found.first], result.fixes[at])
       }
   }
+
+  claim every fix in result.fixes { search.is_real(column, fix) }
 
   shortfall = search.reachable_shortfall(column) else return Pairs {}
   var fixes = possible_fixes(column)
@@ -57,28 +64,61 @@ pub fn Pairs.each<E>(self, limit: i128, visit: fn(Fix, Fix) fails E) {
 
 // Returns every correction of every amount, in the column's order.
 fn possible_fixes(column: Column) -> List<Fix> {
-  claim every fix in result { fix.row < column.entries.size }
+  claim every fix in result { search.is_real(column, fix) }
   claim rows_ascend(result)
+  claim has_all(result, column, column.entries.size)
 
   var fixes = List<Fix>()
   for row, entry in column.entries {
-    invariant rows_ascend(fixes) and every fix in fixes { fix.row < row }
+    invariant rows_ascend(fixes)
+      and every fix in fixes { fix.row < row and search.is_real(column, fix) }
+    invariant has_all(fixes, column, row)
 
-    row_start = fixes.size
-    typed = entry.amount.value()
-    for Correction { kind, right } in slips.corrections(entry.amount, column.decimals) {
-      invariant rows_ascend(fixes) and every fix in fixes { fix.row <= row }
-
-      change = right.value() - typed
-      if edit fixes[row_start..].first_where(fix => fix.change == change) is some(same) {
-        same.kinds = same.kinds.adding(kind)
-      } else {
-        fixes.push(Fix { row, change, kinds: Kinds.of(kind) })
-      }
-    }
+    spec earlier = fixes
+    add_fixes(edit fixes, row, entry.amount, column.decimals)
+    prove every fix in earlier { fixes.has(fix) }
   }
 
   fixes
+}
+
+// Adds a fix for each of an amount's corrections. Those with the same change share one.
+fn add_fixes(edit fixes: List<Fix>, row: Size, typed: Amount, decimals: DigitCount) {
+  claim (old fixes).is_prefix_of(fixes)
+  claim every at in old fixes.size..fixes.size {
+    fixes[at].row == row and search.undoes_slip(fixes[at], typed.value(), decimals)
+  }
+
+  claim every right: Int {
+    if typing.is_any_slip(right, typed.value(), decimals) {
+      any fix in fixes { fix.row == row and typed.value() + fix.change == right }
+    }
+  }
+
+  start = fixes.size
+  value = typed.value()
+  corrections = slips.corrections(typed, decimals)
+  for done, Correction { kind, right } in corrections {
+    invariant (old fixes).is_prefix_of(fixes)
+    invariant every at in start..fixes.size {
+      fixes[at].row == row and sums_up(fixes[at], corrections, done, value)
+    }
+
+    invariant every i in 0..done {
+      any at in start..fixes.size { value + fixes[at].change == corrections[i].right.value() }
+    }
+
+    invariant every j in start..fixes.size {
+      every i in start..j { fixes[i].change != fixes[j].change }
+    }
+
+    change = right.value() - value
+    if fixes[start..].find_where(fix => fix.change == change) is some(same) {
+      fixes[start + same].kinds = fixes[start + same].kinds.adding(kind)
+    } else {
+      fixes.push(Fix { row, change, kinds: Kinds.empty().adding(kind) })
+    }
+  }
 }
 
 // The fixes are in order of change and then of row. So as one moves up the list, the changes that
@@ -112,19 +152,4 @@ fn match_up(fixes: [Fix], shortfall: Shortfall) -> List<Match> {
   }
 
   matches
-}
-
-spec fn rows_ascend(fixes: [Fix]) -> Bool {
-  every j in 0..fixes.size {
-    every i in 0..j { fixes[i].row <= fixes[j].row }
-  }
-}
-
-spec fn is_match(fixes: [Fix], found: Match, shortfall: Int) -> Bool {
-  found.first < fixes.size
-    and found.start < found.end <= fixes.size
-    and every at in found.start..found.end {
-      fixes[found.first].row < fixes[at].row
-        and fixes[found.first].change + fixes[at].change == shortfall
-    }
 }

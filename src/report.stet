@@ -71,6 +71,7 @@ fn chain_line(column: Column, chain: Chain) -> Text {
 
 fn pair_line(column: Column, first: Fix, second: Fix) -> Text {
   proved require first.row < second.row and search.both_balance(column, first, second)
+  proved require search.is_real(column, first) and search.is_real(column, second)
 
   "  {describe(column, first)} and {describe(column, second)}\n"
 }
