@@ -19,6 +19,21 @@ pub type Pairs { fixes: List<Fix> = [], matches: List<Match> = [] }
     found.first < @fixes.size and found.start < found.end <= @fixes.size
   }
 
+// Whether these fixes undo slips on two lines, in this order, and together put a wrong total right.
+pub spec fn fits(column: Column, first: Fix, second: Fix) -> Bool {
+  column.total != column.expected
+    and first.row < second.row
+    and search.is_real(column, first)
+    and search.is_real(column, second)
+    and search.both_balance(column, first, second)
+}
+
+pub spec fn Pairs.has(self, first: Fix, second: Fix) -> Bool {
+  any found in @matches {
+    @fixes[found.first] == first and any at in found.start..found.end { @fixes[at] == second }
+  }
+}
+
 pub fn find(column: Column) -> Pairs {
   claim every found in result.matches {
     found.first < result.fixes.size
@@ -31,12 +46,35 @@ pub fn find(column: Column) -> Pairs {
 
   claim every fix in result.fixes { search.is_real(column, fix) }
 
+  // If the total is wrong, no pair that fits is left out.
+  claim every first: Fix {
+    every second: Fix {
+      if fits(column, first, second) { result.has(first, second) }
+    }
+  }
+
   shortfall = search.reachable_shortfall(column) else return Pairs {}
   var fixes = possible_fixes(column)
+  spec unsorted = fixes
   fixes.sort_by_int(fix => fix.change)
+  prove every fix in unsorted { fixes.has(fix) }
+  prove has_all(fixes, column, column.entries.size)
+
   var matches = match_up(fixes, shortfall)
+  spec in_change_order = matches
   matches.sort_by_int(found => fixes[found.first].row)
-  Pairs { fixes, matches }
+  prove every found in in_change_order { matches.has(found) }
+  prove matches_all(matches, fixes, shortfall, fixes.size)
+  pairs = Pairs { fixes, matches }
+  prove every first: Fix {
+    every second: Fix {
+      if fits(column, first, second) { pairs.has(first, second) }
+    }
+  } by {
+    pair_is_matched(column, pairs, first, second)
+  }
+
+  pairs
 }
 
 // It's an i128 because the square of a column's size can outgrow an Int.
@@ -126,11 +164,13 @@ fn add_fixes(edit fixes: List<Fix>, row: Size, typed: Amount, decimals: DigitCou
 fn match_up(fixes: [Fix], shortfall: Shortfall) -> List<Match> {
   proved require every j in 0..fixes.size {
     every i in 0..j {
-      fixes[i].change != fixes[j].change or fixes[i].row <= fixes[j].row
+      fixes[i].change < fixes[j].change
+        or (fixes[i].change == fixes[j].change and fixes[i].row <= fixes[j].row)
     }
   }
 
   claim every found in result { is_match(fixes, found, shortfall) }
+  claim matches_all(result, fixes, shortfall, fixes.size)
 
   var matches = List<Match>()
   var start: Size = fixes.size, end: Size = fixes.size
@@ -140,6 +180,14 @@ fn match_up(fixes: [Fix], shortfall: Shortfall) -> List<Match> {
       first > 0 and fixes[at].change == shortfall - fixes[first - 1].change
     }
 
+    invariant every at in end..fixes.size {
+      first > 0 and fixes[at].change > shortfall - fixes[first - 1].change
+    }
+
+    invariant first == 0
+      or every at in 0..start { is_passed(fixes[at], fixes[first - 1], shortfall) }
+    invariant matches_all(matches, fixes, shortfall, first)
+
     if first == 0 or fix.change != fixes[first - 1].change {
       wanted = shortfall - fix.change
       while end > 0 and fixes[end - 1].change > wanted { end -= 1 }
@@ -147,7 +195,12 @@ fn match_up(fixes: [Fix], shortfall: Shortfall) -> List<Match> {
       while start > 0 and fixes[start - 1].change == wanted { start -= 1 }
     }
 
-    while start < end and fixes[start].row <= fix.row { start += 1 }
+    while start < end and fixes[start].row <= fix.row {
+      invariant every at in 0..start { is_passed(fixes[at], fix, shortfall) }
+
+      start += 1
+    }
+
     if start < end { matches.push(Match { first, start, end }) }
   }
 

@@ -17,6 +17,8 @@ pub table Kind  | label: Str {
 pub type Kinds { bits: u8 = 0 }
   claim @bits < 16
 
+pub Kinds is Equal
+
 pub fn Kinds.empty() -> Kinds {
   claim every kind: Kind { not result.has(kind) }
 

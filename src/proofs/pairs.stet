@@ -37,3 +37,50 @@ spec fn sums_up(fix: Fix, corrections: [Correction], end: Int, typed: Int) -> Bo
     }
   }
 }
+
+// Whether each fix before `end` is matched with all that complete it on later lines.
+spec fn matches_all(matches: [Match], fixes: [Fix], shortfall: Int, end: Int) -> Bool {
+  require end <= fixes.size
+
+  every i in 0..end {
+    every j in 0..fixes.size {
+      if fixes[i].row < fixes[j].row and fixes[i].change + fixes[j].change == shortfall {
+        any found in matches { found.first == i and found.start <= j < found.end }
+      }
+    }
+  }
+}
+
+// Whether `other` sorts below all the fixes that would complete `fix` on a later line.
+spec fn is_passed(other: Fix, fix: Fix, shortfall: Int) -> Bool {
+  other.change + fix.change < shortfall
+    or (other.change + fix.change == shortfall and other.row <= fix.row)
+}
+
+proof fn pair_is_matched(column: Column, pairs: Pairs, first: Fix, second: Fix) {
+  spec fixes = pairs.fixes
+
+  require every fix in fixes { search.is_real(column, fix) }
+  require has_all(fixes, column, column.entries.size)
+  require matches_all(pairs.matches, fixes, column.expected - column.total, fixes.size)
+  require fits(column, first, second)
+
+  claim pairs.has(first, second)
+
+  fix_is_listed(column, fixes, first)
+  fix_is_listed(column, fixes, second)
+  prove first.change + second.change == column.expected - column.total
+}
+
+proof fn fix_is_listed(column: Column, fixes: [Fix], wanted: Fix) {
+  require every fix in fixes { search.is_real(column, fix) }
+  require has_all(fixes, column, column.entries.size), search.is_real(column, wanted)
+  claim fixes.has(wanted)
+
+  prove search.may_be(column, wanted.row, search.value_at(column, wanted.row) + wanted.change)
+  prove every fix in fixes {
+    if fix.row == wanted.row and fix.change == wanted.change { fix == wanted }
+  } by {
+    slips.same_kinds(fix.kinds, wanted.kinds)
+  }
+}

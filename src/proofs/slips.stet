@@ -92,3 +92,13 @@ proof fn keeps_sign(query: Query, digits: Digits) {
   packed.spelling_is_unique(digits, 0)
   packed.spelling_is_unique(query.typed.digits, 0)
 }
+
+pub proof fn same_kinds(kinds: Kinds, others: Kinds) {
+  require every kind: Kind { kinds.has(kind) == others.has(kind) }
+  claim kinds == others
+
+  prove kinds.has(:swapped_pair) == others.has(:swapped_pair)
+  prove kinds.has(:shifted_point) == others.has(:shifted_point)
+  prove kinds.has(:doubled_digit) == others.has(:doubled_digit)
+  prove kinds.has(:reversed_sign) == others.has(:reversed_sign)
+}
