@@ -1,5 +1,8 @@
 // Reads and writes amounts, such as -1,204.50.
-import ./packed { DigitCount, Digits, max_value }
+part proofs/amounts
+
+import ./notation { decimals_of, digits_in, has_minus, number_in, units_of }
+import ./packed { DigitCount, Digits, max_value, spelled }
 
 pub type Value = Int where -max_value <= it <= max_value
 
@@ -27,24 +30,55 @@ pub fn Amount.value(self) -> Int {
 }
 
 pub fn parse(text: [u8]) -> Typed fails Problem {
+  claim if succeeds {
+    result.amount.value() == units_of(text) and result.decimals == decimals_of(text)
+  }
+
+  proof spaces_are_ignored(text)
   (is_negative, unsigned) = split_sign(text.trim())
-  (whole, after_point) = unsigned.cut('.')
+  (digits, decimals) = parse_unsigned(unsigned)
+  Typed { amount: Amount { digits, is_negative }, decimals }
+}
+
+fn parse_unsigned(text: [u8]) -> (Digits, DigitCount) fails Problem {
+  claim if succeeds {
+    spelled(result.0) == number_in(text) and result.1 == decimals_of(text) and not has_minus(text)
+  }
+
+  (whole, after_point) = text.cut('.')
   fraction = after_point else ""
   if whole.is_empty() and fraction.is_empty() { fail :not_an_amount }
 
   var digits: Digits = 0
-  for byte in whole {
+  for at, byte in whole {
+    invariant spelled(digits) == number_in(text[..at])
+    invariant every i in 0..at { text[i] == ',' or text[i].is_digit() }
+
+    proof notation.one_more_byte(text, at)
     if byte != ',' { digits = append_byte(digits, byte) }
   }
 
   if whole.has(',') and not is_grouped_in_threes(whole) { fail :misplaced_comma }
-  for byte in fraction { digits = append_byte(digits, byte) }
-  decimals = DigitCount.of(fraction.size) else fail :too_many_digits
-  Typed { amount: Amount { digits, is_negative }, decimals }
+  spec start = text.size - fraction.size
+  proof if start > whole.size { notation.one_more_byte(text, whole.size) }
+  for at, byte in fraction {
+    invariant spelled(digits) == number_in(text[..start + at])
+    invariant every i in 0..at { fraction[i].is_digit() }
+
+    proof notation.one_more_byte(text, start + at)
+    digits = append_byte(digits, byte)
+  }
+
+  prove digits_in(fraction) == fraction
+  (digits, DigitCount.of(fraction.size) else fail :too_many_digits)
 }
 
 // Bookkeepers also write a negative amount in parentheses.
 fn split_sign(text: [u8]) -> (Bool, [u8]) {
+  claim digits_in(result.1) == digits_in(text) and decimals_of(result.1) == decimals_of(text)
+  claim has_minus(text) == (result.0 or has_minus(result.1))
+
+  proof signs_are_ignored(text)
   if text.strip_prefix("-") is some(rest) { return (true, rest) }
   if text.strip_prefix("(")?.strip_suffix(")") is some(inside) { return (true, inside) }
   (false, text.strip_prefix("+") else text)
@@ -68,9 +102,20 @@ fn is_grouped_in_threes(whole: [u8]) -> Bool {
 // Pads the amount with zeros to that many decimal places. Returns none if they don't fit.
 pub fn Typed.with_decimals(self, decimals: DigitCount) -> Amount? {
   require decimals >= @decimals
+  spec padded = @amount.value() * pow10(decimals - @decimals)
+  claim match result {
+    some(amount) => amount.value() == padded
+    none => padded.abs() > max_value
+  }
 
   var digits = @amount.digits
-  for _ in @decimals..decimals { digits = try packed.append(digits, 0) }
+  for done in @decimals..decimals {
+    invariant spelled(digits) == spelled(@amount.digits) * pow10(done - @decimals)
+
+    proof pow10_grows(done + 1 - @decimals, decimals - @decimals)
+    digits = try packed.append(digits, 0)
+  }
+
   Amount { ..@amount, digits }
 }
 

@@ -74,7 +74,17 @@ spec fn four_digits(digits: Digits, from: Int) -> Int {
 }
 
 // Adds a digit on the right. Returns none if there's no room.
-pub fn append(digits: Digits, last: Digit) -> Digits? { (try shift_left(digits, 1)) | u64(last) }
+pub fn append(digits: Digits, last: Digit) -> Digits? {
+  claim match result {
+    some(longer) => spelled(longer) == 10 * spelled(digits) + last
+    none => 10 * spelled(digits) > max_value
+  }
+
+  proof shift_multiplies(digits, 1)
+  shifted = try shift_left(digits, 1)
+  proof last_digit_adds(shifted, last)
+  shifted | u64(last)
+}
 
 // Adds zeros on the right. Returns none if there's no room.
 pub fn shift_left(digits: Digits, count: Place) -> Digits? {

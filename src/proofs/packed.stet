@@ -87,3 +87,13 @@ pub proof fn zeros_stay(digits: Digits, place: PairPlace) {
     swap_pair(digits, place) == digits and remove_closing_from_left(digits, place) == digits
   } by bits
 }
+
+proof fn last_digit_adds(digits: Digits, last: Digit) {
+  require digit(digits, 0) == 0
+  claim is_decimal(digits | u64(last)) and spelled(digits | u64(last)) == spelled(digits) + last
+
+  prove is_decimal(digits | u64(last)) by bits
+  prove every at in 0..16 {
+    digit(digits | u64(last), at) == if at == 0 { last } else { digit(digits, at) }
+  } by bits
+}

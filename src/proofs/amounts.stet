@@ -1,0 +1,27 @@
+// What the proofs of reading and writing an amount need along the way.
+part of amounts
+
+proof fn spaces_are_ignored(text: [u8]) {
+  claim digits_in(text.trim()) == digits_in(text) and decimals_of(text.trim()) == decimals_of(text)
+  claim has_minus(text.trim()) == has_minus(text)
+
+  start = spaces_from(text, 0)
+  end = spaces_back(text, start, text.size)
+  prove every at in 0..text.size { start <= at < end or text[at].is_space() }
+  notation.margins_are_ignored(text, start, end)
+}
+
+proof fn signs_are_ignored(text: [u8]) {
+  claim if text.size >= 1 and text[0] is '-' | '+' {
+    digits_in(text[1..]) == digits_in(text) and decimals_of(text[1..]) == decimals_of(text)
+  } by {
+    notation.margins_are_ignored(text, 1, text.size)
+  }
+
+  claim if text.size >= 2 and text[0] == '(' and text[text.size - 1] == ')' {
+    inside = text[1..text.size - 1]
+    digits_in(inside) == digits_in(text) and decimals_of(inside) == decimals_of(text)
+  } by {
+    notation.margins_are_ignored(text, 1, text.size - 1)
+  }
+}
