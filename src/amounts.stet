@@ -30,6 +30,7 @@ pub fn Amount.value(self) -> Int {
 }
 
 pub fn parse(text: [u8]) -> Typed fails Problem {
+  claim succeeds == notation.is_amount(text)
   claim if succeeds {
     result.amount.value() == units_of(text) and result.decimals == decimals_of(text)
   }
@@ -41,6 +42,7 @@ pub fn parse(text: [u8]) -> Typed fails Problem {
 }
 
 fn parse_unsigned(text: [u8]) -> (Digits, DigitCount) fails Problem {
+  claim succeeds == notation.is_unsigned_amount(text)
   claim if succeeds {
     spelled(result.0) == number_in(text) and result.1 == decimals_of(text) and not has_minus(text)
   }
@@ -75,6 +77,7 @@ fn parse_unsigned(text: [u8]) -> (Digits, DigitCount) fails Problem {
 
 // Bookkeepers also write a negative amount in parentheses.
 fn split_sign(text: [u8]) -> (Bool, [u8]) {
+  claim result.1 == notation.without_sign(text)
   claim digits_in(result.1) == digits_in(text) and decimals_of(result.1) == decimals_of(text)
   claim has_minus(text) == (result.0 or has_minus(result.1))
 
@@ -92,6 +95,10 @@ fn append_byte(digits: Digits, byte: u8) -> Digits fails Problem {
 
 // This is strict so that a decimal comma, as in 12,50 or 0,125, isn't read as a larger amount.
 fn is_grouped_in_threes(whole: [u8]) -> Bool {
+  claim if whole.size > 0 and every byte in whole { byte == ',' or byte.is_digit() } {
+    result == notation.has_thousands(whole)
+  }
+
   for at, byte in whole {
     if (byte == ',') != ((whole.size - at) % 4 == 0) { return false }
   }

@@ -1,6 +1,44 @@
 // Says what number a written amount stands for, for the claims about reading and printing to use.
 part proofs/notation
 
+import ./packed { max_digits, max_value }
+
+// Whether the text is one amount, in one of the forms that README.md gives, and isn't too long.
+pub spec fn is_amount(text: [u8]) -> Bool {
+  opaque
+  is_unsigned_amount(without_sign(text.trim()))
+}
+
+pub spec fn without_sign(text: [u8]) -> [u8] {
+  if text.size >= 1 and text[0] is '-' | '+' { return text[1..] }
+  if text.size >= 2 and text[0] == '(' and text[text.size - 1] == ')' {
+    return text[1..text.size - 1]
+  }
+
+  text
+}
+
+pub spec fn is_unsigned_amount(text: [u8]) -> Bool {
+  (whole, after_point) = text.cut('.')
+  fraction = after_point else []
+  whole.size + fraction.size > 0
+    and (is_all_digits(whole) or has_thousands(whole))
+    and is_all_digits(fraction)
+    and fraction.size <= max_digits
+    and number_in(text) <= max_value
+}
+
+// Every fourth byte from the right is a comma, and it doesn't start with a comma or a zero.
+pub spec fn has_thousands(whole: [u8]) -> Bool {
+  whole.size > 0 and '1' <= whole[0] <= '9' and every at, byte in whole {
+    if (whole.size - at) % 4 == 0 { byte == ',' } else { '0' <= byte <= '9' }
+  }
+}
+
+pub spec fn is_all_digits(text: [u8]) -> Bool {
+  every byte in text { '0' <= byte <= '9' }
+}
+
 // The amount in units of its last place. That's all of its digits in order, as one number.
 pub spec fn units_of(text: [u8]) -> Int {
   if has_minus(text) { -number_in(text) } else { number_in(text) }

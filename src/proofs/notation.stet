@@ -40,5 +40,9 @@ pub proof fn one_more_byte(text: [u8], at: Int) {
       number_in(text[..at])
     }
 
+  claim number_in(text[..at + 1]) <= number_in(text)
+
   digits_split(text[..at + 1], at)
+  digits_split(text, at + 1)
+  valued_on(digits_in(text), 10, digits_in(text[..at + 1]).size)
 }
