@@ -7,6 +7,9 @@ import system
 import ./columns { Column }
 import ./report
 
+// No file is ever created, changed or removed.
+claim never uses files except [files.read]
+
 // Finds the typing slips that would explain why a column of amounts misses its expected total.
 data Options {
   total: Text,            // what the column should add up to
@@ -17,6 +20,14 @@ data Options {
 Options is cli.Cli { total as "TOTAL", file as "FILE", pairs as "--pairs N" }
 
 fn read_column(options: Options) -> Column {
+  claim if succeeds {
+    result.source.total == options.total and columns.Builder.add_line never failed
+  }
+
+  claim if succeeds {
+    result.source.lines.size == columns.Builder.add_line.calls.size
+  }
+
   var builder = columns.Builder.new(options.total)
   io.reader_or_stdin(options.file?.path()).each_line(line => builder.add_line(line))
   builder.finish()
