@@ -126,18 +126,30 @@ pub fn Typed.with_decimals(self, decimals: DigitCount) -> Amount? {
   Amount { ..@amount, digits }
 }
 
-// Appends a value, in units of its last place. It's an i128 because a total can outgrow an Int.
-pub fn write(edit out: Text, value: i128, decimals: DigitCount) {
+// Writes a value that's in units of its last place. It's an i128 because a total can outgrow an
+// Int.
+pub fn format(value: i128, decimals: DigitCount) -> Text {
   require decimals > 0, value > i128.min_value()
+  claim units_of(result) == value and decimals_of(result) == decimals
 
   digits = value.abs().text().pad_start(decimals + 1, '0')
+  proof padding_keeps_value(value.abs(), decimals + 1)
   point = digits.size - decimals
+  var out = ""
   if value < 0 { out.push('-') }
   for at in 0..point {
+    invariant digits_in(out) == digits.bytes[..at]
+    invariant has_minus(out) == (value < 0) and not out.bytes.has('.')
+
     if at > 0 and (point - at) % 3 == 0 { out.push(',') }
     out.push(digits[at])
   }
 
+  spec whole = out.bytes
   out.push('.')
   out.add(digits[point..])
+  proof notation.parts_join(whole, digits.bytes[point..])
+  prove out.bytes == whole + ['.'] + digits.bytes[point..]
+  prove digits_in(out) == digits.bytes
+  out
 }

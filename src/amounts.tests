@@ -1,11 +1,5 @@
 fn cents(text: Str) -> Int? { parse(text).with_decimals(2)?.value() }
 
-fn written(value: i128, decimals: DigitCount) -> Text {
-  var out = ""
-  write(edit out, value, decimals)
-  out
-}
-
 test "the ways to write an amount" {
   expect cents(each("1204.50", "1,204.50", "+1204.5", " 01204.50\t")) == 120_450
   expect cents(each("-8.10", "(8.10)", "-8.1")) == -810
@@ -32,13 +26,13 @@ test "sixteen digits fit, and seventeen don't" {
   expect parse(each("100,000,000,000,000.00", "0.00000000000000001")) fails :too_many_digits
 }
 
-expect written(-5, 2) == "-0.05" and written(0, 2) == "0.00" and written(99_999, 2) == "999.99"
-expect written(-123_456_789, 3) == "-123,456.789"
-expect written(i128(Int.max_value()) * 100, 2) == "9,223,372,036,854,775,807.00"
+expect format(-5, 2) == "-0.05" and format(0, 2) == "0.00" and format(99_999, 2) == "999.99"
+expect format(-123_456_789, 3) == "-123,456.789"
+expect format(i128(Int.max_value()) * 100, 2) == "9,223,372,036,854,775,807.00"
 
 test "what's written reads back the same" (value: Value, decimals: DigitCount) {
   if decimals == 0 { return }
-  typed = parse(written(value, decimals))
+  typed = parse(format(value, decimals))
   expect typed.amount.value() == value and typed.decimals == decimals
 }
 

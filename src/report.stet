@@ -2,6 +2,7 @@
 import io
 import ./amounts
 import ./columns { Column }
+import ./notation
 import ./pairs
 import ./search { Chain, Fix }
 import ./slips { Kind, Kinds }
@@ -56,6 +57,7 @@ fn heading(count: i128, singular: Str, plural: Str) -> Text {
 
 fn single_line(column: Column, fix: Fix) -> Text {
   proved require search.balances(column, fix) and search.is_real(column, fix)
+  claim result == "  {describe(column, fix)}\n"
 
   "  {describe(column, fix)}\n"
 }
@@ -63,6 +65,10 @@ fn single_line(column: Column, fix: Fix) -> Text {
 fn chain_line(column: Column, chain: Chain) -> Text {
   proved require search.is_real_chain(column, chain)
   proved require search.both_balance(column, chain.first, chain.second)
+  spec last = search.value_at(column, chain.first.row) + chain.first.change + chain.second.change
+  claim result
+    == "  {describe(column, chain.first)} -> {money(column, last)} ({names(chain.second.kinds)})\n"
+  claim search.balances_with(column, chain.first.row, last)
 
   typed = column.entries[chain.first.row].amount.value()
   right = money(column, typed + chain.first.change + chain.second.change)
@@ -72,12 +78,17 @@ fn chain_line(column: Column, chain: Chain) -> Text {
 fn pair_line(column: Column, first: Fix, second: Fix) -> Text {
   proved require first.row < second.row and search.both_balance(column, first, second)
   proved require search.is_real(column, first) and search.is_real(column, second)
+  claim result == "  {describe(column, first)} and {describe(column, second)}\n"
 
   "  {describe(column, first)} and {describe(column, second)}\n"
 }
 
 fn describe(column: Column, fix: Fix) -> Text {
   require fix.row < column.entries.size
+  spec line = column.entries[fix.row].line
+  spec from = search.value_at(column, fix.row)
+  claim result
+    == "line {line}: {money(column, from)} -> {money(column, from + fix.change)} ({names(fix.kinds)})"
 
   entry = column.entries[fix.row]
   typed = entry.amount.value()
@@ -102,8 +113,7 @@ fn summary(column: Column) -> Text {
 
 fn money(column: Column, value: i128) -> Text {
   require value > i128.min_value()
+  claim notation.units_of(result) == value and notation.decimals_of(result) == column.decimals
 
-  var text = ""
-  amounts.write(edit text, value, column.decimals)
-  text
+  amounts.format(value, column.decimals)
 }

@@ -25,3 +25,25 @@ proof fn signs_are_ignored(text: [u8]) {
     notation.margins_are_ignored(text, 1, text.size - 1)
   }
 }
+
+proof fn padding_keeps_value(number: Int, width: Int) {
+  spec padded = signed_decimal(number).pad_start(width, '0')
+
+  require number >= 0
+
+  claim notation.is_all_digits(padded) and value_of_digits(padded, 10) == number
+
+  decimal_back(number)
+  zeros_add_nothing(width - signed_decimal(number).char_count(), signed_decimal(number))
+}
+
+proof fn zeros_add_nothing(count: Int, digits: [u8]) {
+  decreases (digits.size, max(count, 0))
+  claim value_of_digits(repeated_byte('0', count) + digits, 10) == value_of_digits(digits, 10)
+
+  if digits.size > 0 {
+    zeros_add_nothing(count, digits[..digits.size - 1])
+  } else if count > 0 {
+    zeros_add_nothing(count - 1, digits)
+  }
+}

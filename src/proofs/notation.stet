@@ -46,3 +46,16 @@ pub proof fn one_more_byte(text: [u8], at: Int) {
   digits_split(text, at + 1)
   valued_on(digits_in(text), 10, digits_in(text[..at + 1]).size)
 }
+
+pub proof fn parts_join(whole: [u8], fraction: [u8]) {
+  spec text = whole + ['.'] + fraction
+
+  require not whole.has('.'), is_all_digits(fraction)
+
+  claim digits_in(text) == digits_in(whole) + fraction and decimals_of(text) == fraction.size
+  claim has_minus(text) == has_minus(whole)
+
+  prove digits_in(fraction) == fraction
+  prove text.find('.') == whole.size
+  prove text[whole.size + 1..] == fraction
+}
