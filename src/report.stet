@@ -13,7 +13,12 @@ pub type Outcome = balanced | explained | unexplained
 pub fn write(column: Column, max_pairs: Size?, add: fn([u8]) fails io.Error) -> Outcome {
   claim before single_line(_, _) { chain_line never called and pair_line never called }
 
-  add(summary(column))
+  // Every single slip that fits is printed, and a pair isn't until they all have been.
+  claim if succeeds { has_printed_singles(column) }
+  claim before write_pairs(_, _, _) { has_printed_singles(column) }
+  claim (succeeds and result is :balanced) == (succeeds and column.total == column.expected)
+
+  print(summary(column), add)
   if column.shortfall() == 0 { return :balanced }
 
   single_count = write_singles(column, add)
@@ -21,11 +26,37 @@ pub fn write(column: Column, max_pairs: Size?, add: fn([u8]) fails io.Error) -> 
   if single_count > 0 or pair_count > 0 { :explained } else { :unexplained }
 }
 
+spec fn has_printed_singles(column: Column) -> Bool {
+  every row in 0..column.entries.size {
+    every right: Int {
+      if search.may_be(column, row, right) and search.balances_with(column, row, right) {
+        any single_line(_, fix) returned line {
+          fix.gives(column, row, right) and print(line, _) returned _
+        }
+      }
+    }
+  }
+}
+
+// All output goes through here, since a claim can ask about these calls, and not a callback's.
+fn print(text: Str, add: fn([u8]) fails io.Error) { add(text) }
+
 // Returns how many there are.
 fn write_singles(column: Column, add: fn([u8]) fails io.Error) -> Int {
+  claim if succeeds { has_printed_singles(column) }
+
   singles = search.singles(column)
-  add(heading(singles.size, "single slip", "single slips"))
-  for fix in singles { add(single_line(column, fix)) }
+  print(heading(singles.size, "single slip", "single slips"), add)
+  for done, fix in singles {
+    invariant every at in 0..done {
+      any single_line(_, listed) returned line {
+        listed == singles[at] and print(line, _) returned _
+      }
+    }
+
+    print(single_line(column, fix), add)
+  }
+
   singles.size
 }
 
@@ -34,16 +65,19 @@ fn write_pairs(column: Column, max_pairs: Size?, add: fn([u8]) fails io.Error) -
   chains = search.chains(column)
   found = pairs.find(column)
   count = chains.size + found.count()
-  add(heading(count, "pair of slips", "pairs of slips"))
+  print(heading(count, "pair of slips", "pairs of slips"), add)
 
   // Two slips in one amount come first, since there's only one receipt to check.
   listed = if max_pairs is some(most) { min(count, most) } else { count }
   listed_chains = chains.first_items(max_pairs else chains.size)
-  for chain in listed_chains { add(chain_line(column, chain)) }
-  found.each(listed - listed_chains.size, (first, second) => add(pair_line(column, first, second)))
+  for chain in listed_chains { print(chain_line(column, chain), add) }
+  found.each(
+    listed - listed_chains.size,
+    (first, second) => print(pair_line(column, first, second), add),
+  )
 
   if listed < count {
-    add("  ({(count - listed).text().with_commas()} not listed)\n")
+    print("  ({(count - listed).text().with_commas()} not listed)\n", add)
   }
 
   count
