@@ -1,3 +1,5 @@
+import ./model
+
 fn cents(text: Str) -> Int? { parse(text).with_decimals(2)?.value() }
 
 test "the ways to write an amount" {
@@ -39,4 +41,8 @@ test "what's written reads back the same" (value: Value, decimals: DigitCount) {
 test "any bytes are either read or refused" (bytes: List<u8>) {
   _ = parse(bytes) catch _ { return }
   expect bytes.any(byte => byte.is_digit())
+}
+
+test "it's laid out as the model writes it" (value: Value, decimals: model.AnyDecimals) {
+  expect format(value, decimals) == model.text_of(value, decimals)
 }

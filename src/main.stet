@@ -38,6 +38,16 @@ fn report_error(exit_code: u8, message: Str) -> u8 {
 }
 
 fn main() -> u8 {
+  // The report is on the column that was read, and an exit code of 0 or 1 means that it was
+  // finished.
+  claim before report.write(column, _, _) {
+    last read_column returned read and identical(read, column)
+  }
+
+  claim if result <= 1 {
+    after read_column(_) returned _ { report.write returned _ }
+  }
+
   options = cli.read<Options>("slipped") catch e { return cli.report(e) }
   column = read_column(options) catch e { return report_error(2, "{e}") }
 

@@ -12,9 +12,11 @@ import ./slips { Correction, Kind, Kinds }
 import ./typing
 
 // The fix at `first` makes a pair with each of the fixes in `start..end`, which are on later lines.
-data Match { first: Size, start: Size, end: Size }
+pub data Match { first: Size, start: Size, end: Size }
 
-pub type Pairs { fixes: List<Fix> = [], matches: List<Match> = [] }
+// The matches are in order of their first line and then of its change, and each range is in line
+// order.
+pub type Pairs { pub readonly fixes: List<Fix> = [], pub readonly matches: List<Match> = [] }
   claim every found in @matches {
     found.first < @fixes.size and found.start < found.end <= @fixes.size
   }
@@ -28,6 +30,12 @@ pub spec fn fits(column: Column, first: Fix, second: Fix) -> Bool {
     and search.both_balance(column, first, second)
 }
 
+pub spec fn Pairs.all_fit(self, column: Column) -> Bool {
+  every found in @matches {
+    every at in found.start..found.end { fits(column, @fixes[found.first], @fixes[at]) }
+  }
+}
+
 pub spec fn Pairs.has(self, first: Fix, second: Fix) -> Bool {
   any found in @matches {
     @fixes[found.first] == first and any at in found.start..found.end { @fixes[at] == second }
@@ -35,16 +43,7 @@ pub spec fn Pairs.has(self, first: Fix, second: Fix) -> Bool {
 }
 
 pub fn find(column: Column) -> Pairs {
-  claim every found in result.matches {
-    found.first < result.fixes.size
-      and found.end <= result.fixes.size
-      and every at in found.start..found.end {
-        result.fixes[found.first].row < result.fixes[at].row
-          and search.both_balance(column, result.fixes[found.first], result.fixes[at])
-      }
-  }
-
-  claim every fix in result.fixes { search.is_real(column, fix) }
+  claim result.all_fit(column)
 
   // If the total is wrong, no pair that fits is left out.
   claim every first: Fix {
@@ -85,19 +84,6 @@ pub fn Pairs.count(self) -> i128 {
   var count = i128(0)
   for found in @matches { count += found.end - found.start }
   count
-}
-
-// Visits the first `limit` pairs, in order of their first line, then that line's change, and then
-// their second line.
-pub fn Pairs.each<E>(self, limit: i128, visit: fn(Fix, Fix) fails E) {
-  var visited = i128(0)
-  for found in @matches {
-    for at in found.start..found.end {
-      if visited >= limit { return }
-      visit(@fixes[found.first], @fixes[at])
-      visited += 1
-    }
-  }
 }
 
 // Returns every correction of every amount, in the column's order.

@@ -3,9 +3,10 @@ import io
 import ./amounts
 import ./columns { Column }
 import ./notation
-import ./pairs
+import ./pairs { Pairs }
 import ./search { Chain, Fix }
 import ./slips { Kind, Kinds }
+import ./typing
 
 pub type Outcome = balanced | explained | unexplained
 
@@ -16,6 +17,12 @@ pub fn write(column: Column, max_pairs: Size?, add: fn([u8]) fails io.Error) -> 
   // Every single slip that fits is printed, and a pair isn't until they all have been.
   claim if succeeds { has_printed_singles(column) }
   claim before write_pairs(_, _, _) { has_printed_singles(column) }
+
+  // So is every pair, unless the list is cut short.
+  claim if succeeds and max_pairs is none {
+    has_printed_chains(column) and has_printed_pairs(column)
+  }
+
   claim (succeeds and result is :balanced) == (succeeds and column.total == column.expected)
 
   print(summary(column), add)
@@ -35,6 +42,33 @@ spec fn has_printed_singles(column: Column) -> Bool {
         }
       }
     }
+  }
+}
+
+spec fn has_printed_chains(column: Column) -> Bool {
+  every row in 0..column.entries.size {
+    every right: Int {
+      if typing.needs_two_slips(right, search.value_at(column, row), column.decimals)
+          and search.balances_with(column, row, right) {
+        any chain_line(_, chain) returned line {
+          chain.first.row == row and print(line, _) returned _
+        }
+      }
+    }
+  }
+}
+
+spec fn has_printed_pairs(column: Column) -> Bool {
+  every first: Fix {
+    every second: Fix {
+      if pairs.fits(column, first, second) { has_printed_pair(first, second) }
+    }
+  }
+}
+
+spec fn has_printed_pair(first: Fix, second: Fix) -> Bool {
+  any pair_line(_, earlier, later) returned line {
+    earlier == first and later == second and print(line, _) returned _
   }
 }
 
@@ -62,25 +96,69 @@ fn write_singles(column: Column, add: fn([u8]) fails io.Error) -> Int {
 
 // Returns how many there are, including any that aren't listed.
 fn write_pairs(column: Column, max_pairs: Size?, add: fn([u8]) fails io.Error) -> i128 {
+  claim if succeeds and max_pairs is none {
+    has_printed_chains(column) and has_printed_pairs(column)
+  }
+
   chains = search.chains(column)
   found = pairs.find(column)
   count = chains.size + found.count()
   print(heading(count, "pair of slips", "pairs of slips"), add)
 
   // Two slips in one amount come first, since there's only one receipt to check.
-  listed = if max_pairs is some(most) { min(count, most) } else { count }
   listed_chains = chains.first_items(max_pairs else chains.size)
-  for chain in listed_chains { print(chain_line(column, chain), add) }
-  found.each(
-    listed - listed_chains.size,
-    (first, second) => print(pair_line(column, first, second), add),
-  )
+  for done, chain in listed_chains {
+    invariant every at in 0..done {
+      any chain_line(_, listed) returned line { listed == chains[at] and print(line, _) returned _ }
+    }
 
-  if listed < count {
-    print("  ({(count - listed).text().with_commas()} not listed)\n", add)
+    print(chain_line(column, chain), add)
+  }
+
+  list_pairs(column, found, max_pairs.map(most => most - listed_chains.size), add)
+  if max_pairs is some(most) and most < count {
+    print("  ({(count - most).text().with_commas()} not listed)\n", add)
   }
 
   count
+}
+
+// Lists the pairs that are on two lines, or only the first `limit` of them.
+fn list_pairs(column: Column, found: Pairs, limit: Int?, add: fn([u8]) fails io.Error) {
+  proved require found.all_fit(column)
+  claim if succeeds and limit is none {
+    every first: Fix {
+      every second: Fix {
+        if found.has(first, second) { has_printed_pair(first, second) }
+      }
+    }
+  }
+
+  var left = limit
+  for done, range in found.matches {
+    invariant (left is none) == (limit is none) and has_printed_matches(found, done)
+
+    for at in range.start..range.end {
+      invariant (left is none) == (limit is none) and has_printed_matches(found, done)
+      invariant every i in range.start..at {
+        has_printed_pair(found.fixes[range.first], found.fixes[i])
+      }
+
+      if left is some(count) {
+        if count <= 0 { return }
+        left = count - 1
+      }
+
+      print(pair_line(column, found.fixes[range.first], found.fixes[at]), add)
+    }
+  }
+}
+
+spec fn has_printed_matches(found: Pairs, end: Int) -> Bool {
+  every at in 0..min(end, found.matches.size) {
+    range = found.matches[at]
+    every i in range.start..range.end { has_printed_pair(found.fixes[range.first], found.fixes[i]) }
+  }
 }
 
 fn heading(count: i128, singular: Str, plural: Str) -> Text {

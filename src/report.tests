@@ -1,12 +1,21 @@
 // These tests compare all that's suggested with the model's suggestions.
 import ./model { AnyDecimals, Decimals, Sample, WideSample }
 
-fn suggestions(values: [Int], expected: Int, decimals: Int) -> List<Text> {
+fn report_lines(
+  values: [Int],
+  expected: Int,
+  decimals: Int,
+  max_pairs: Size? = none,
+) -> List<Text> {
   var builder = columns.Builder.new(model.text_of(expected, decimals))
   for value in values { builder.add_line(model.text_of(value, decimals)) }
   var output = List<u8>()
-  _ = write(builder.finish(), none, bytes => output.extend(bytes))
-  output.utf8_lossy().lines().filter(line => line.starts_with("  ")).map(line => copy line)
+  _ = write(builder.finish(), max_pairs, bytes => output.extend(bytes))
+  output.utf8_lossy().lines().map(line => copy line)
+}
+
+fn suggestions(values: [Int], expected: Int, decimals: Int) -> List<Text> {
+  report_lines(values, expected, decimals).filter(line => line.starts_with("  "))
 }
 
 fn model_suggestions(values: [Int], expected: Int, decimals: Int) -> List<Text> {
@@ -121,4 +130,35 @@ test "two of the largest amounts can both have the wrong sign" {
   typed: List<Int> = [largest, largest, largest]
   found = suggestions(typed, -largest, 2)
   expect found.size == 3 and found == model_suggestions(typed, -largest, 2)
+}
+
+test "a list that's cut short anywhere has the first pairs, and counts them all" {
+  typed: List<Int> = [19_05, -2_13, 54_20, -2_13, 54_20, 54_20]
+  expected = typed.sum() - 8_10
+  singles = model.single_lines(typed, expected, 2)
+  all = model.chain_lines(typed, expected, 2) + model.pair_lines(typed, expected, 2)
+  expect singles.size == 1 and 8 <= all.size < 12
+
+  most = each(0..=12)
+  var wanted: List<Text> = ["", "1 single slip would explain it:", singles[0], ""]
+  wanted.push("{all.size} pairs of slips would explain it:")
+  wanted.extend(all.first_items(most))
+  if most < all.size { wanted.push("  ({all.size - most} not listed)") }
+  expect report_lines(typed, expected, 2, most)[1..] == wanted
+}
+
+test "each set of kinds is named in full, and in order" {
+  var kinds = Kinds.empty(), wanted = List<Text>()
+  for (kind, name) in [
+    (Kind.swapped_pair, "swapped pair"),
+    (:shifted_point, "shifted point"),
+    (:doubled_digit, "doubled digit"),
+    (:reversed_sign, "reversed sign"),
+  ] {
+    if each(false, true) { continue }
+    kinds = kinds.adding(kind)
+    wanted.push(name)
+  }
+
+  expect names(kinds) == wanted.join(" or ")
 }
