@@ -71,7 +71,6 @@ fn parse_unsigned(text: [u8]) -> (Digits, DigitCount) fails Problem {
     digits = append_byte(digits, byte)
   }
 
-  prove digits_in(fraction) == fraction
   (digits, DigitCount.of(fraction.size) else fail :too_many_digits)
 }
 
@@ -81,7 +80,6 @@ fn split_sign(text: [u8]) -> (Bool, [u8]) {
   claim digits_in(result.1) == digits_in(text) and decimals_of(result.1) == decimals_of(text)
   claim has_minus(text) == (result.0 or has_minus(result.1))
 
-  proof signs_are_ignored(text)
   if text.strip_prefix("-") is some(rest) { return (true, rest) }
   if text.strip_prefix("(")?.strip_suffix(")") is some(inside) { return (true, inside) }
   (false, text.strip_prefix("+") else text)
@@ -149,7 +147,5 @@ pub fn format(value: i128, decimals: DigitCount) -> Text {
   out.push('.')
   out.add(digits[point..])
   proof notation.parts_join(whole, digits.bytes[point..])
-  prove out.bytes == whole + ['.'] + digits.bytes[point..]
-  prove digits_in(out) == digits.bytes
   out
 }

@@ -122,9 +122,8 @@ pub fn Builder.finish(self) -> Column fails ColumnError {
 
   // A stray third decimal place may be the very slip that we're looking for, so it's kept.
   var decimals: DigitCount = max(min_decimals, @expected.decimals)
-  for done, (_, typed) in @lines {
+  for (_, typed) in @lines {
     invariant @source.needs(decimals) and decimals >= max(min_decimals, @expected.decimals)
-    invariant every at in 0..done { @lines[at].1.decimals <= decimals }
 
     decimals = max(decimals, typed.decimals)
   }

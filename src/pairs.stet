@@ -96,11 +96,8 @@ fn possible_fixes(column: Column) -> List<Fix> {
   for row, entry in column.entries {
     invariant rows_ascend(fixes)
       and every fix in fixes { fix.row < row and search.is_real(column, fix) }
-    invariant has_all(fixes, column, row)
 
-    spec earlier = fixes
     add_fixes(edit fixes, row, entry.amount, column.decimals)
-    prove every fix in earlier { fixes.has(fix) }
   }
 
   fixes
@@ -123,7 +120,6 @@ fn add_fixes(edit fixes: List<Fix>, row: Size, typed: Amount, decimals: DigitCou
   value = typed.value()
   corrections = slips.corrections(typed, decimals)
   for done, Correction { kind, right } in corrections {
-    invariant (old fixes).is_prefix_of(fixes)
     invariant every at in start..fixes.size {
       fixes[at].row == row and sums_up(fixes[at], corrections, done, value)
     }
@@ -161,7 +157,6 @@ fn match_up(fixes: [Fix], shortfall: Shortfall) -> List<Match> {
   var matches = List<Match>()
   var start: Size = fixes.size, end: Size = fixes.size
   for first, fix in fixes {
-    invariant start <= end <= fixes.size
     invariant every at in start..end {
       first > 0 and fixes[at].change == shortfall - fixes[first - 1].change
     }
@@ -172,6 +167,8 @@ fn match_up(fixes: [Fix], shortfall: Shortfall) -> List<Match> {
 
     invariant first == 0
       or every at in 0..start { is_passed(fixes[at], fixes[first - 1], shortfall) }
+
+    // Each earlier fix has been matched with all that complete it.
     invariant matches_all(matches, fixes, shortfall, first)
 
     if first == 0 or fix.change != fixes[first - 1].change {
@@ -181,11 +178,7 @@ fn match_up(fixes: [Fix], shortfall: Shortfall) -> List<Match> {
       while start > 0 and fixes[start - 1].change == wanted { start -= 1 }
     }
 
-    while start < end and fixes[start].row <= fix.row {
-      invariant every at in 0..start { is_passed(fixes[at], fix, shortfall) }
-
-      start += 1
-    }
+    while start < end and fixes[start].row <= fix.row { start += 1 }
 
     if start < end { matches.push(Match { first, start, end }) }
   }

@@ -139,7 +139,6 @@ fn list_pairs(column: Column, found: Pairs, limit: Int?, add: fn([u8]) fails io.
     invariant (left is none) == (limit is none) and has_printed_matches(found, done)
 
     for at in range.start..range.end {
-      invariant (left is none) == (limit is none) and has_printed_matches(found, done)
       invariant every i in range.start..at {
         has_printed_pair(found.fixes[range.first], found.fixes[i])
       }

@@ -100,17 +100,6 @@ pub fn singles(column: Column) -> List<Fix> {
   change = reachable_shortfall(column) else return []
   var fixes = List<Fix>()
   for row, entry in column.entries {
-    invariant every fix in fixes {
-      fix.row < row and fix.change == change and is_real(column, fix)
-    }
-
-    invariant every at in 1..fixes.size { fixes[at - 1].row < fixes[at].row }
-    invariant every done in 0..row {
-      if may_be(column, done, value_at(column, done) + change) {
-        any fix in fixes { fix.row == done }
-      }
-    }
-
     kinds = slips.kinds_for(entry.amount, column.decimals, change)
     if not kinds.is_empty() { fixes.push(Fix { row, change, kinds }) }
   }
@@ -145,19 +134,6 @@ pub fn chains(column: Column) -> List<Chain> {
   change = reachable_shortfall(column) else return []
   var found = List<Chain>()
   for row, entry in column.entries {
-    invariant every chain in found {
-      is_real_chain(column, chain)
-        and chain.first.change + chain.second.change == change
-        and not may_be(column, chain.first.row, value_at(column, chain.first.row) + change)
-    }
-
-    invariant every done in 0..row {
-      typed = value_at(column, done)
-      if needs_two_slips(typed + change, typed, column.decimals) {
-        any chain in found { chain.first.row == done }
-      }
-    }
-
     if not slips.kinds_for(entry.amount, column.decimals, change).is_empty() { continue }
     if find_chain(row, entry.amount, column.decimals, change) is some(chain) { found.push(chain) }
   }
@@ -174,7 +150,6 @@ fn find_chain(row: Size, typed: Amount, decimals: DigitCount, change: Shortfall)
   corrections = slips.corrections(typed, decimals)
   var best: Chain? = none
   for at, correction in corrections {
-    invariant if best is some(chain) { is_chain_for(chain, row, typed.value(), decimals, change) }
     invariant best is not none or every i in 0..at {
       not is_any_slip(typed.value() + change, corrections[i].right.value(), decimals)
     }

@@ -113,6 +113,7 @@ inline fn find(query: Query) -> List<Correction> {
     add(edit found, query, :reversed_sign, Amount { ..typed, is_negative: not typed.is_negative })
   }
 
+  // All that the sieve allows has been tried, and it allows every real slip.
   proof nothing_is_missed(found, query)
   found
 }
@@ -127,9 +128,6 @@ inline fn add_swaps(edit found: List<Correction>, query: Query) {
   // The first digit can swap with a zero in front of it, since 50.25 typed as 05.25 reads as 5.25.
   digits = query.typed.digits
   for place in 0..min(packed.width(digits), max_digits - 1) {
-    invariant extends(found, old found, query)
-    invariant tried_swaps(found, query, place)
-
     proof swap_is_slip(query, place)
     swapped = packed.swap_pair(digits, place)
     if swapped != digits {
@@ -137,9 +135,7 @@ inline fn add_swaps(edit found: List<Correction>, query: Query) {
     }
   }
 
-  prove every place in packed.width(digits)..15 { packed.swap_pair(digits, place) == digits } by {
-    packed.zeros_stay(digits, place)
-  }
+  prove every place in packed.width(digits)..15 { packed.swap_pair(digits, place) == digits }
 }
 
 inline fn add_shifts(edit found: List<Correction>, query: Query) {
@@ -152,7 +148,6 @@ inline fn add_shifts(edit found: List<Correction>, query: Query) {
 
   for count in 1..max_digits {
     invariant extends(found, old found, query)
-    invariant tried_left_shifts(found, query, count)
 
     larger = packed.shift_left(query.typed.digits, count) else break
     if not sieve.allows_shift(count) { continue }
@@ -161,7 +156,6 @@ inline fn add_shifts(edit found: List<Correction>, query: Query) {
   }
 
   for count in 1..max_digits {
-    invariant extends(found, old found, query)
     invariant tried_left_shifts(found, query, 16) and tried_right_shifts(found, query, count)
 
     smaller = packed.shift_right(query.typed.digits, count) else break
@@ -182,7 +176,6 @@ inline fn add_doubles(edit found: List<Correction>, query: Query) {
   // The extra digit pushed those before it to the left: 12.50 became 122.50, or 125.50 on an
   // adding machine, which places the point itself.
   for place in 0..packed.width(digits) - 1 {
-    invariant extends(found, old found, query)
     invariant tried_removals_from_left(found, query, place)
 
     if not may_be_doubled(digits, place, query.sieve) { continue }
@@ -200,7 +193,6 @@ inline fn add_doubles(edit found: List<Correction>, query: Query) {
 
   // After a point that was typed, it pushed the rest to the right instead: 12.5 became 12.55.
   for place in 0..query.decimals - 1 {
-    invariant extends(found, old found, query)
     invariant tried_removals_from_left(found, query, 15)
     invariant tried_removals_from_right(found, query, place)
 

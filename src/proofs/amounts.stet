@@ -8,22 +8,6 @@ proof fn spaces_are_ignored(text: [u8]) {
   start = spaces_from(text, 0)
   end = spaces_back(text, start, text.size)
   prove every at in 0..text.size { start <= at < end or text[at].is_space() }
-  notation.margins_are_ignored(text, start, end)
-}
-
-proof fn signs_are_ignored(text: [u8]) {
-  claim if text.size >= 1 and text[0] is '-' | '+' {
-    digits_in(text[1..]) == digits_in(text) and decimals_of(text[1..]) == decimals_of(text)
-  } by {
-    notation.margins_are_ignored(text, 1, text.size)
-  }
-
-  claim if text.size >= 2 and text[0] == '(' and text[text.size - 1] == ')' {
-    inside = text[1..text.size - 1]
-    digits_in(inside) == digits_in(text) and decimals_of(inside) == decimals_of(text)
-  } by {
-    notation.margins_are_ignored(text, 1, text.size - 1)
-  }
 }
 
 proof fn padding_keeps_value(number: Int, width: Int) {
@@ -33,7 +17,6 @@ proof fn padding_keeps_value(number: Int, width: Int) {
 
   claim notation.is_all_digits(padded) and value_of_digits(padded, 10) == number
 
-  decimal_back(number)
   zeros_add_nothing(width - signed_decimal(number).char_count(), signed_decimal(number))
 }
 

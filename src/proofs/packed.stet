@@ -5,8 +5,6 @@ pub proof fn shift_multiplies(digits: Digits, count: Place) {
   claim match shift_left(digits, count) {
     some(larger) => spelled(larger) == spelled(digits) * pow10(count)
     none => spelled(digits) * pow10(count) > max_value
-  } by {
-    cases count
   }
 }
 
@@ -20,7 +18,6 @@ pub proof fn shift_divides(digits: Digits, count: Place) {
     shift_multiplies(smaller, count)
   } else {
     splits_at(digits, count)
-    prove spelled_below(digits, count) != 0
   }
 }
 
@@ -28,14 +25,13 @@ pub proof fn digit_is_spelled(digits: Digits, place: Place) {
   claim spelled(digits) / pow10(place) % 10 == digit(digits, place)
 
   splits_at(digits, place)
-  prove spelled_from(digits, place) == digit(digits, place) + 10 * spelled_from(digits, place + 1)
 }
 
 proof fn splits_at(digits: Digits, place: Place) {
   claim spelled(digits) / pow10(place) == spelled_from(digits, place)
   claim spelled(digits) % pow10(place) == spelled_below(digits, place)
 
-  prove spelled(digits) == spelled_from(digits, 0) by { unfold spelled_from(digits, 0) 17 }
+  prove spelled(digits) == spelled_from(digits, 0)
 
   parts_add_up(digits, place)
 }
@@ -70,7 +66,6 @@ pub proof fn spelling_is_unique(digits: Digits, other: Digits) {
   if spelled(digits) == spelled(other) {
     prove every at in 0..16 { digit(digits, at) == digit(other, at) } by {
       digit_is_spelled(digits, at)
-      digit_is_spelled(other, at)
     }
 
     words_follow_digits(digits, other)

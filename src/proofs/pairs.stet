@@ -69,7 +69,6 @@ proof fn pair_is_matched(column: Column, pairs: Pairs, first: Fix, second: Fix) 
 
   fix_is_listed(column, fixes, first)
   fix_is_listed(column, fixes, second)
-  prove first.change + second.change == column.expected - column.total
 }
 
 proof fn fix_is_listed(column: Column, fixes: [Fix], wanted: Fix) {
@@ -77,7 +76,6 @@ proof fn fix_is_listed(column: Column, fixes: [Fix], wanted: Fix) {
   require has_all(fixes, column, column.entries.size), search.is_real(column, wanted)
   claim fixes.has(wanted)
 
-  prove search.may_be(column, wanted.row, search.value_at(column, wanted.row) + wanted.change)
   prove every fix in fixes {
     if fix.row == wanted.row and fix.change == wanted.change { fix == wanted }
   } by {

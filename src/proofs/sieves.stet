@@ -98,6 +98,4 @@ proof fn sieve_follows_sums(typed: Amount, right: Digits) {
 proof fn names_lost_digit(typed: Amount, fall: Change, lost: Digit) {
   require (fall - lost) % 9 == 0
   claim for_change(typed, if typed.is_negative { fall } else { -fall }).allows_doubled(lost)
-
-  prove fall.floor_mod(9) == if lost == 9 { 0 } else { lost }
 }

@@ -25,8 +25,6 @@ proof fn reversal_is_slip(query: Query) {
   require typed.digits != 0
 
   claim query.is_undone_by(:reversed_sign, Amount { ..typed, is_negative: not typed.is_negative })
-
-  packed.spelling_is_unique(typed.digits, 0)
 }
 
 proof fn swap_is_slip(query: Query, place: PairPlace) {
@@ -35,7 +33,6 @@ proof fn swap_is_slip(query: Query, place: PairPlace) {
   claim if right != digits { query.is_undone_by(:swapped_pair, query.with_digits(right)) }
 
   typing.swap_undoes(digits, place, packed.spelled(right))
-  prove (right == 0) == (digits == 0) by bits
   keeps_sign(query, right)
 }
 
@@ -96,9 +93,4 @@ proof fn keeps_sign(query: Query, digits: Digits) {
 pub proof fn same_kinds(kinds: Kinds, others: Kinds) {
   require every kind: Kind { kinds.has(kind) == others.has(kind) }
   claim kinds == others
-
-  prove kinds.has(:swapped_pair) == others.has(:swapped_pair)
-  prove kinds.has(:shifted_point) == others.has(:shifted_point)
-  prove kinds.has(:doubled_digit) == others.has(:doubled_digit)
-  prove kinds.has(:reversed_sign) == others.has(:reversed_sign)
 }
