@@ -1,16 +1,20 @@
 // These tests compare all that's suggested with the model's suggestions.
 import ./model { AnyDecimals, Decimals, Sample, WideSample }
 
+fn column_of(values: [Int], expected: Int, decimals: Int) -> Column {
+  var builder = columns.Builder.new(model.text_of(expected, decimals))
+  for value in values { builder.add_line(model.text_of(value, decimals)) }
+  builder.finish()
+}
+
 fn report_lines(
   values: [Int],
   expected: Int,
   decimals: Int,
   max_pairs: Size? = none,
 ) -> List<Text> {
-  var builder = columns.Builder.new(model.text_of(expected, decimals))
-  for value in values { builder.add_line(model.text_of(value, decimals)) }
   var output = List<u8>()
-  _ = write(builder.finish(), max_pairs, bytes => output.extend(bytes))
+  _ = write(column_of(values, expected, decimals), max_pairs, bytes => output.extend(bytes))
   output.utf8_lossy().lines().map(line => copy line)
 }
 
@@ -161,4 +165,39 @@ test "each set of kinds is named in full, and in order" {
   }
 
   expect names(kinds) == wanted.join(" or ")
+}
+
+test "the summary, the counts and the outcome agree with the model" (
+  samples: WideSamples,
+  plants: Plants,
+  stray: Sample,
+  decimals: AnyDecimals,
+) {
+  right = samples.map(sample => sample.value(max_size: 15))
+  var typed = copy right
+  for plant in plants { mistype(edit typed, plant, decimals) }
+  expected = each(typed.sum(), right.sum(), right.sum() + stray.value(max_size: 3))
+  if expected.abs() >= 10.pow(16) { return }  // Such a total is refused.
+
+  var output = ""
+  outcome = write(column_of(typed, expected, decimals), 0, bytes => output.add(bytes.utf8_lossy()))
+
+  opening =
+    "The total of {typed.size.with_noun("amount")} is {model.text_of(typed.sum(), decimals)}"
+  if expected == typed.sum() {
+    expect outcome == :balanced and output == "{opening}, as expected.\n"
+    return
+  }
+
+  gap = model.text_of((typed.sum() - expected).abs(), decimals)
+  side = if typed.sum() > expected { "more" } else { "less" }
+  expect output.starts_with(
+    "{opening}, which is {gap} {side} than the expected {model.text_of(expected, decimals)}.\n"
+  )
+
+  single_count = model.single_lines(typed, expected, decimals).size
+  pair_count = model_suggestions(typed, expected, decimals).size - single_count
+  expect output.contains("\n{if single_count == 0 { "No" } else { "{single_count}" }} single slip")
+  expect output.contains("\n{if pair_count == 0 { "No" } else { pair_count.with_commas() }} pair")
+  expect outcome == if single_count + pair_count == 0 { Outcome.unexplained } else { :explained }
 }
