@@ -46,17 +46,35 @@ For 2,000 amounts it printed all 63,193 pairs in 0.03 s. With `--pairs 10`, 100,
 0.3 s and 62 MB, and a million took 3.7 s and 600 MB.
 
 ## What's proved
-- Every suggestion, single or pair, makes the amounts that were read add up to exactly the expected
-  total. Reading the amounts from text, and printing a suggestion, are only tested.
-- No single slip is put in the report after a pair.
-- The remainders that go with a real slip's change always allow that slip.
-- Packed digits convert to the number that they spell, and each swap, shift or removal moves just
-  the digits that it should.
+These hold for every input. src/typing.stet says what a slip is, and src/notation.stet says what a
+written amount means. The proofs take those two files as right, along with Stet's own library.
 
-## What's only tested or checked
-- That no single slip is left out, nor any pair, and that each is named correctly. Tests compare the
-  whole list with that of a plain model, which mistypes amounts as text (src/model.tests).
-- That your amounts are never changed. The program's limits in package.stet allow it to write no
-  file, which is enforced as it runs.
-- That it doesn't crash. Some indexes, sums and digits are checked as it runs, so a bug there would
-  stop it with an error. test/large.sh runs it on a million amounts.
+- **Amounts are read exactly.** Each line that isn't blank becomes one amount, with its line number
+  and the value that was written, even after padding to more decimal places. So does the total. An
+  amount is refused only if it isn't well formed, or has too many digits at the column's places.
+- **Every suggestion makes the total exactly right,** whether it's a single slip or a pair.
+- **Every suggestion is a real slip,** or two of them, and carries just the kinds that it could be.
+- **No single slip that fits is left out** of a report that finishes, despite the pruning by
+  remainders. Without `--pairs`, nor is any pair on two lines, or any amount that takes two slips to
+  put right.
+- **Single slips come first.** No pair is printed until they all have been.
+- **A suggestion's line of text** has its line number, the amount that was read and the corrected
+  amount, each with the right digits, sign and point.
+- **Your amounts are never changed.** The program only reads files. The limits in package.stet
+  enforce that as it runs, too.
+- **It never panics,** though it can still run out of memory.
+
+The proofs start with the lines that Stet's reader hands over, and stop at `print` in
+src/report.stet, which passes each line of the report on to standard output.
+
+## What's only tested
+Tests compare whole reports with those of a plain model, which mistypes amounts as text
+(src/model.tests), for any digits and 2 to 16 decimal places. That checks the two definitions above
+from another side. Only tests cover:
+
+- The command line, splitting the input into lines, and the output reaching the terminal.
+- The summary, the counts in the headings, the exit codes and the error messages.
+- The words that name the kinds of slip, and where the commas go in a printed amount.
+- That nothing else is printed, that no pair is listed twice, and the order of the pairs.
+- Which pairs `--pairs N` lists, and which first step is shown for two slips in one amount.
+- That it finishes in good time. test/large.sh runs it on a million amounts.
