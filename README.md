@@ -64,8 +64,9 @@ written amount means. The proofs take those two files as right, along with Stet'
   enforce that as it runs, too.
 - **It never panics,** though it can still run out of memory.
 
-The proofs start with the lines that Stet's reader hands over, and stop at `print` in
-src/report.stet, which passes each line of the report on to standard output.
+A correction only counts if it fits in 16 digits too. The proofs start at `Builder.add_line` in
+src/columns.stet, which is given each line of the input. They stop at `print` in src/report.stet,
+which passes each line of the report on to standard output.
 
 ## What's only tested
 Tests compare whole reports with those of a plain model, which mistypes amounts as text
