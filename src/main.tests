@@ -132,6 +132,18 @@ test "bad input is refused, with its line" with scenarios {
   })
 }
 
+test "an amount whose decimal places leave no room for another is named" with scenarios {
+  with_tool(() => {
+    noisy = "240.00\n12.50\n1.10000000000001\n"
+    expect run_command("53.60", input: noisy)
+      == refusal("line 3: its 14 decimal places would give line 1 more than 16 digits")
+    expect run_command("253.60", input: noisy)
+      == refusal("line 3: its 14 decimal places would give the expected total more than 16 digits")
+    expect run_command("12.5000000000000", input: "1250.00\n")
+      == refusal("the expected total: its 13 decimal places would give line 1 more than 16 digits")
+  })
+}
+
 test "the file of amounts is left as it was" with scenarios {
   with_tool(() => {
     _ = run_command("263.45 receipts")
