@@ -52,6 +52,11 @@ spec fn is_too_long(text: [u8], decimals: Int) -> Bool {
   (units_of(text) * pow10(decimals - decimals_of(text))).abs() > packed.max_value
 }
 
+// Whether it would be too long in any column, whatever else was typed.
+spec fn is_too_long_alone(text: [u8]) -> Bool {
+  is_too_long(text, max(min_decimals, decimals_of(text)))
+}
+
 spec fn is_blank(text: [u8]) -> Bool { text.trim().is_empty() }
 
 spec fn reads_as(text: [u8], typed: Typed) -> Bool {
@@ -118,6 +123,12 @@ pub fn Builder.finish(self) -> Column fails ColumnError {
   claim if succeeds { result.source == @source and @source.needs(result.decimals) }
   claim if fails {
     any decimals: DigitCount { @source.needs(decimals) and @source.outgrows(decimals) }
+  }
+
+  // An amount is never blamed for what's wrong with another.
+  claim if fails :bad_total(_) { is_too_long_alone(@source.total) }
+  claim if fails :bad_line(line, _) {
+    1 <= line <= @source.lines.size and is_too_long_alone(@source.lines[line - 1])
   }
 
   // A stray third decimal place may be the very slip that we're looking for, so it's kept.
