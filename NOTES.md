@@ -21,6 +21,7 @@
   for 12.34 is found, and the whole column is then searched and printed to three places.
 - The 16 digits include those decimal places. A correction has to fit in them too, and so does the
   step between two slips in one amount. The column's own total may be larger.
+- If one amount's decimal places would take another past 16 digits, the run stops, and names both.
 - A swap may involve a zero in front of an amount, so 5.25 may be a slip for 50.25 (typed as 05.25),
   and 10.25 for 1.25 (read as 01.25).
 - A correction that several kinds of slip would explain is listed once, with all of their names.

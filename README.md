@@ -52,6 +52,8 @@ written amount means. The proofs take those two files as right, along with Stet'
 - **Amounts are read exactly.** Each line that isn't blank becomes one amount, with its line number
   and the value that was written, even after padding to more decimal places. So does the total. An
   amount is refused only if it isn't well formed, or has too many digits at the column's places.
+  The refusal is for the right line, and if another amount's decimal places are the cause, it has
+  that line too.
 - **Every suggestion makes the total exactly right,** whether it's a single slip or a pair.
 - **Every suggestion is a real slip,** or two of them, and carries just the kinds that it could be.
 - **No single slip that fits is left out** of a report that finishes, despite the pruning by

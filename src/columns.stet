@@ -36,6 +36,25 @@ pub type Column {
   claim @decimals >= min_decimals
   claim -@entries.size * packed.max_value <= @total <= @entries.size * packed.max_value
 
+// Where an amount was typed.
+pub type Origin = total | line(Int)
+
+pub Origin is Shown {
+  fn text(self) -> Text {
+    match self {
+      :total => "the expected total"
+      :line(line) => "line {line}"
+    }
+  }
+}
+
+spec fn Source.text_at(self, origin: Origin) -> [u8] {
+  match origin {
+    :total => @total
+    :line(line) => if 1 <= line <= @lines.size { @lines[line - 1] } else { [] }
+  }
+}
+
 // Whether something was typed with this many decimal places, or that's the least a column has.
 spec fn Source.needs(self, decimals: Int) -> Bool {
   decimals == min_decimals
@@ -63,13 +82,20 @@ spec fn reads_as(text: [u8], typed: Typed) -> Bool {
   is_amount(text) and typed.amount.value() == units_of(text) and typed.decimals == decimals_of(text)
 }
 
-pub type ColumnError = bad_line(Int, amounts.Problem) | bad_total(amounts.Problem) | too_many_lines
+// The most decimal places that a column needs, and the first amount that has them.
+pub data Widest { origin: Origin, decimals: DigitCount }
+
+pub type ColumnError =
+  | bad_amount(Origin, amounts.Problem)
+  | no_room_to_pad(Origin, Widest)
+  | too_many_lines
 
 pub ColumnError is Shown {
   fn text(self) -> Text {
     match self {
-      :bad_line(line, problem) => "line {line}: {problem.message}"
-      :bad_total(problem) => "the expected total: {problem.message}"
+      :bad_amount(origin, problem) => "{origin}: {problem.message}"
+      :no_room_to_pad(padded, Widest { origin, decimals }) =>
+        "{origin}: its {decimals} decimal places would give {padded} more than 16 digits"
       :too_many_lines => "there are too many lines to count"
     }
   }
@@ -95,7 +121,7 @@ pub fn Builder.new(expected_total: [u8]) -> Builder fails ColumnError {
   claim succeeds == is_amount(expected_total)
   claim if succeeds { result.source == Source { total: expected_total, lines: [] } }
 
-  expected = amounts.parse(expected_total) catch problem { fail :bad_total(problem) }
+  expected = amounts.parse(expected_total) catch problem { fail :bad_amount(:total, problem) }
   Builder { expected, source: proof_only(Source { total: expected_total, lines: [] }) }
 }
 
@@ -104,14 +130,17 @@ pub fn Builder.add_line(edit self, text: [u8]) fails ColumnError {
     @source == Source { ..old @source, lines: old @source.lines + [text] }
   }
 
-  claim if fails :bad_line(line, _) { line == old @source.lines.size + 1 }
+  claim if fails :bad_amount(origin, _) {
+    origin is :line(line) and line == old @source.lines.size + 1
+  }
+
   claim if old @source.lines.size < Int.max_value() {
     succeeds == (is_blank(text) or is_amount(text))
   }
 
   line = @line_count.checked_add(1) else fail :too_many_lines
   if not text.trim().is_empty() {
-    typed = amounts.parse(text) catch problem { fail :bad_line(line, problem) }
+    typed = amounts.parse(text) catch problem { fail :bad_amount(:line(line), problem) }
     @lines.push((line, typed))
   }
 
@@ -126,20 +155,25 @@ pub fn Builder.finish(self) -> Column fails ColumnError {
   }
 
   // An amount is never blamed for what's wrong with another.
-  claim if fails :bad_total(_) { is_too_long_alone(@source.total) }
-  claim if fails :bad_line(line, _) {
-    1 <= line <= @source.lines.size and is_too_long_alone(@source.lines[line - 1])
+  claim if fails :bad_amount(origin, _) { is_too_long_alone(@source.text_at(origin)) }
+  claim if fails :no_room_to_pad(padded, widest) {
+    decimals_of(@source.text_at(widest.origin)) == widest.decimals
+      and is_too_long(@source.text_at(padded), widest.decimals)
   }
 
   // A stray third decimal place may be the very slip that we're looking for, so it's kept.
-  var decimals: DigitCount = max(min_decimals, @expected.decimals)
-  for (_, typed) in @lines {
-    invariant @source.needs(decimals) and decimals >= max(min_decimals, @expected.decimals)
+  var widest = Widest { origin: :total, decimals: max(min_decimals, @expected.decimals) }
+  for (line, typed) in @lines {
+    invariant widest.decimals == max(min_decimals, decimals_of(@source.text_at(widest.origin)))
+    invariant @source.needs(widest.decimals) and widest.decimals >= @expected.decimals
 
-    decimals = max(decimals, typed.decimals)
+    if typed.decimals > widest.decimals {
+      widest = Widest { origin: :line(line), decimals: typed.decimals }
+    }
   }
 
-  expected = @expected.with_decimals(decimals) else fail :bad_total(:too_many_digits)
+  decimals = widest.decimals
+  expected = pad(@expected, :total, widest)
   var entries = List<Entry>(), total = i128(0)
   for done, (line, typed) in @lines {
     invariant entries.size == done and every at, entry in entries {
@@ -147,7 +181,7 @@ pub fn Builder.finish(self) -> Column fails ColumnError {
         and means(@source.lines[entry.line - 1], entry.amount.value(), decimals)
     }
 
-    amount = typed.with_decimals(decimals) else fail :bad_line(line, :too_many_digits)
+    amount = pad(typed, :line(line), widest)
     entries.push(Entry { line, amount })
     total += amount.value()
   }
@@ -157,6 +191,17 @@ pub fn Builder.finish(self) -> Column fails ColumnError {
   }
 
   Column { entries, decimals, expected: expected.value(), total, source: @source }
+}
+
+fn pad(typed: Typed, origin: Origin, widest: Widest) -> Amount fails ColumnError {
+  require widest.decimals >= typed.decimals
+
+  if typed.with_decimals(widest.decimals) is some(amount) { return amount }
+  if typed.with_decimals(max(min_decimals, typed.decimals)) is none {
+    fail :bad_amount(origin, :too_many_digits)
+  }
+
+  fail :no_room_to_pad(origin, widest)
 }
 
 // Returns what corrections have to add to the column to make its total right.

@@ -124,7 +124,7 @@ test "bad input is refused, with its line" with scenarios {
     not_an_amount = "expected one amount, such as 1,204.50 or -8.10"
     too_long = "an amount can have at most 16 digits, including its decimal places"
     expect run_command("1", input: "1\n\nrent\n") == refusal("line 3: {not_an_amount}")
-    expect run_command("1", input: "99999999999999\n0.001\n") == refusal("line 1: {too_long}")
+    expect run_command("1", input: "0.001\n999999999999999\n") == refusal("line 2: {too_long}")
     expect run_command("receipts") == refusal("the expected total: {not_an_amount}")
     expect run_command("100000000000000 receipts") == refusal("the expected total: {too_long}")
     expect run_command("1 missing") == refusal("\"missing\": no such file or folder")
@@ -134,6 +134,9 @@ test "bad input is refused, with its line" with scenarios {
 
 test "an amount whose decimal places leave no room for another is named" with scenarios {
   with_tool(() => {
+    expect run_command("1", input: "99999999999999\n0.001\n")
+      == refusal("line 2: its 3 decimal places would give line 1 more than 16 digits")
+
     noisy = "240.00\n12.50\n1.10000000000001\n"
     expect run_command("53.60", input: noisy)
       == refusal("line 3: its 14 decimal places would give line 1 more than 16 digits")
