@@ -136,6 +136,23 @@ test "two of the largest amounts can both have the wrong sign" {
   expect found.size == 3 and found == model_suggestions(typed, -largest, 2)
 }
 
+test "a single slip is found though its correction has more than sixteen digits" {
+  // A spreadsheet's stray decimal places leave room for only two digits before the point.
+  unit = 10.pow(14)
+  noisy: List<Int> = [525 * unit / 100, unit / 10 + 1] + List.filled(5, -99 * unit)
+  expect suggestions(noisy, 301 * unit / 10 + 1, 14)
+    == ["  line 1: 5.25000000000000 -> 525.00000000000000 (shifted point)"]
+
+  expect suggestions([1_200_000_000_000_000, -5_000_000_000_000_000], 5_200_000_000_000_000, 2)
+    == ["  line 1: 12,000,000,000,000.00 -> 102,000,000,000,000.00 (swapped pair)"]
+}
+
+test "a single slip is found though its correction is larger than 64 bits" {
+  typed: List<Int> = [1] + List.filled(2000, -5_000_000_000_000_000)
+  expect suggestions(typed, 0, 2)
+    == ["  line 1: 0.01 -> 100,000,000,000,000,000.00 (shifted point)"]
+}
+
 test "a list that's cut short anywhere has the first pairs, and counts them all" {
   typed: List<Int> = [19_05, -2_13, 54_20, -2_13, 54_20, 54_20]
   expected = typed.sum() - 8_10
