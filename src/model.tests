@@ -102,7 +102,7 @@ pub fn mistypings(right: Int, decimals: Int) -> List<(Text, Int)> {
   digits = right.abs().zero_pad(decimals + 1)
   var typings = List<(Text, Text)>()
   for at in 0..digits.size { typings.push(("swapped pair", swapped("0{digits}", at))) }
-  for count in 1..=16 {
+  for count in 1..=18 {
     zeros = "0".repeat(count)
     typings.push(("shifted point", digits + zeros))
     if digits.strip_suffix(zeros) is some(rest) { typings.push(("shifted point", rest)) }
@@ -129,7 +129,6 @@ pub fn mistypings(right: Int, decimals: Int) -> List<(Text, Int)> {
 // Returns the names of the slips that turn the right amount into the typed one.
 pub fn slips_between(right: Int, typed: Int, decimals: Int) -> List<Text> {
   var names = List<Text>()
-  if right.abs() >= 10.pow(16) { return names }
   for (name, result) in mistypings(right, decimals) {
     if result == typed { names.push_unique(name) }
   }

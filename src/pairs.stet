@@ -111,7 +111,7 @@ fn add_fixes(edit fixes: List<Fix>, row: Size, typed: Amount, decimals: DigitCou
   }
 
   claim every right: Int {
-    if typing.is_any_slip(right, typed.value(), decimals) {
+    if typing.is_any_short_slip(right, typed.value(), decimals) {
       any fix in fixes { fix.row == row and typed.value() + fix.change == right }
     }
   }

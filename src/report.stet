@@ -35,8 +35,9 @@ pub fn write(column: Column, max_pairs: Size?, add: fn([u8]) fails io.Error) -> 
 
 spec fn has_printed_singles(column: Column) -> Bool {
   every row in 0..column.entries.size {
-    every right: Int {
-      if search.may_be(column, row, right) and search.balances_with(column, row, right) {
+    every right: i128 {
+      if typing.is_any_slip(right, search.value_at(column, row), column.decimals)
+          and search.balances_with(column, row, right) {
         any single_line(_, fix) returned line {
           fix.gives(column, row, right) and print(line, _) returned _
         }

@@ -96,6 +96,26 @@ test "so do two slips in an amount of up to sixteen digits" (
     == model_suggestions(typed, sample.value(), decimals)
 }
 
+test "a slip is found wherever it turns a long amount into one of at most sixteen digits" (
+  sample: WideSample,
+  decimals: AnyDecimals,
+) {
+  // These are the sample's digits with a zero after the first, or with zeros at the end.
+  digits = "{sample.value().abs()}"
+  long = each("{digits[..1]}0{digits[1..]}", digits).pad_end(each(17, 18), '0')
+  right = (long.to_int() else panic("these are digits")) * sample.value().sign()
+  for (_, mistyped) in model.mistypings(right, decimals) {
+    if mistyped.abs() >= 10.pow(16) { continue }
+
+    // Credits bring the expected total down to sixteen digits.
+    credits = List.filled(right.abs() / (9 * 10.pow(15)), -9 * 10.pow(15) * right.sign())
+    typed = [mistyped] + credits
+    expected = right + credits.sum() + each(0, right.sign())
+    singles = report_lines(typed, expected, decimals, 0).filter(line => line.starts_with("  line"))
+    expect singles == model.single_lines(typed, expected, decimals)
+  }
+}
+
 test "two slips in one amount" {
   expect suggestions([19_05], -10_95, 2)
     == ["  line 1: 19.05 -> 10.95 (swapped pair) -> -10.95 (reversed sign)"]

@@ -5,7 +5,7 @@ import ./amounts { Amount, Change }
 import ./columns { Column }
 import ./packed { DigitCount, max_value }
 import ./slips { Kind, Kinds }
-import ./typing { is_any_slip, is_slip, needs_two_slips }
+import ./typing { is_any_slip, is_any_short_slip, is_short_slip, needs_two_slips }
 
 // The most that two slips can change is the signs of two of the largest amounts.
 pub type Shortfall = Int where -4 * max_value <= it <= 4 * max_value
@@ -31,8 +31,8 @@ pub spec fn both_balance(column: Column, first: Fix, second: Fix) -> Bool {
 
 // Whether the fix undoes a slip in this typed amount, and names just the kinds that it could be.
 pub spec fn undoes_slip(fix: Fix, typed: Int, decimals: Int) -> Bool {
-  is_any_slip(typed + fix.change, typed, decimals) and every kind: Kind {
-    fix.kinds.has(kind) == is_slip(kind, typed + fix.change, typed, decimals)
+  is_any_short_slip(typed + fix.change, typed, decimals) and every kind: Kind {
+    fix.kinds.has(kind) == is_short_slip(kind, typed + fix.change, typed, decimals)
   }
 }
 
@@ -51,9 +51,10 @@ pub spec fn is_real_chain(column: Column, chain: Chain) -> Bool {
     )
 }
 
-// Whether one slip, of any kind, would have put the row's amount in place of the right one.
+// Whether one short slip, of any kind, would have put the row's amount in place of the right one.
 pub spec fn may_be(column: Column, row: Int, right: Int) -> Bool {
-  0 <= row < column.entries.size and is_any_slip(right, value_at(column, row), column.decimals)
+  0 <= row < column.entries.size
+    and is_any_short_slip(right, value_at(column, row), column.decimals)
 }
 
 // Whether the column would add up to the expected total with this amount in the row.
@@ -85,10 +86,11 @@ spec fn corrected(values: [Int], fix: Fix) -> [Int] {
 pub fn singles(column: Column) -> List<Fix> {
   claim every fix in result { balances(column, fix) and is_real(column, fix) }
 
-  // No single slip that fits is left out.
+  // No single slip that fits is left out, however long its correction is.
   claim every row in 0..column.entries.size {
-    every right: Int {
-      if may_be(column, row, right) and balances_with(column, row, right) {
+    every right: i128 {
+      if is_any_slip(right, value_at(column, row), column.decimals)
+          and balances_with(column, row, right) {
         any fix in result { fix.gives(column, row, right) }
       }
     }
@@ -151,7 +153,7 @@ fn find_chain(row: Size, typed: Amount, decimals: DigitCount, change: Shortfall)
   var best: Chain? = none
   for at, correction in corrections {
     invariant best is not none or every i in 0..at {
-      not is_any_slip(typed.value() + change, corrections[i].right.value(), decimals)
+      not is_any_short_slip(typed.value() + change, corrections[i].right.value(), decimals)
     }
 
     halfway = correction.right

@@ -4,7 +4,7 @@ part proofs/slips, proofs/coverage
 import ./amounts { Amount, Change }
 import ./packed { DigitCount, Digits, PairPlace, Place, max_digits }
 import ./sieves { Sieve }
-import ./typing { is_slip }
+import ./typing { is_short_slip }
 
 pub table Kind  | label: Str {
   swapped_pair  | "swapped pair"
@@ -62,7 +62,7 @@ type Query { typed: Amount, decimals: DigitCount, wanted: Int?, sieve: Sieve }
 // Returns the kinds of slip whose correction would change the typed amount by just this much.
 pub fn kinds_for(typed: Amount, decimals: DigitCount, change: Change) -> Kinds {
   claim every kind: Kind {
-    result.has(kind) == is_slip(kind, typed.value() + change, typed.value(), decimals)
+    result.has(kind) == is_short_slip(kind, typed.value() + change, typed.value(), decimals)
   }
 
   sieve = sieves.for_change(typed, change)
@@ -83,12 +83,12 @@ pub fn kinds_for(typed: Amount, decimals: DigitCount, change: Change) -> Kinds {
 // up more than once, as 0.90 does for 9.00.
 pub fn corrections(typed: Amount, decimals: DigitCount) -> List<Correction> {
   claim every found in result {
-    is_slip(found.kind, found.right.value(), typed.value(), decimals)
+    is_short_slip(found.kind, found.right.value(), typed.value(), decimals)
   }
 
   claim every kind: Kind {
     every right: Int {
-      if is_slip(kind, right, typed.value(), decimals) { lists(result, kind, right) }
+      if is_short_slip(kind, right, typed.value(), decimals) { lists(result, kind, right) }
     }
   }
 

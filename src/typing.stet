@@ -6,23 +6,19 @@ import ./packed { Digits, PairPlace, Place, max_value, spelled }
 import ./slips { Kind }
 
 // Whether one slip of this kind turns the right amount into the typed one. Both are in units of the
-// last of that many decimal places, and have at most sixteen digits.
+// last of that many decimal places, and may have any number of digits.
 pub spec fn is_slip(kind: Kind, right: Int, typed: Int, decimals: Int) -> Bool {
   opaque
-
-  claim if result {
-    right != typed and right.abs() <= max_value and typed.abs() <= max_value
-  }
-
   from = right.abs()
   to = typed.abs()
   keeps_sign = (right < 0) == (typed < 0)
-  right != typed and from <= max_value and to <= max_value and match kind {
-    :swapped_pair => keeps_sign and any place in 0..15 { is_swap(from, to, place) }
-    :shifted_point => keeps_sign
-      and any count in 1..16 { is_shift(from, to, count) or is_shift(to, from, count) }
+  right != typed and match kind {
+    :swapped_pair => keeps_sign and any place: Int { place >= 0 and is_swap(from, to, place) }
+    :shifted_point => keeps_sign and any count: Int {
+      count >= 1 and (is_shift(from, to, count) or is_shift(to, from, count))
+    }
     :doubled_digit => keeps_sign
-      and ((any place in 0..15 { is_double_leftward(from, to, place) })
+      and ((any place: Int { place >= 0 and is_double_leftward(from, to, place) })
         or any place in 1..decimals { is_double_rightward(from, to, place) })
     :reversed_sign => typed == -right
   }
@@ -35,19 +31,40 @@ pub spec fn is_any_slip(right: Int, typed: Int, decimals: Int) -> Bool {
     or is_slip(:reversed_sign, right, typed, decimals)
 }
 
+// Whether it's a slip between two amounts of at most sixteen digits. Pairs are only made of these,
+// since there could otherwise be no end to them: 0.50 and -5.00 might both be short of any number
+// of zeros.
+pub spec fn is_short_slip(kind: Kind, right: Int, typed: Int, decimals: Int) -> Bool {
+  opaque
+
+  claim if result {
+    right != typed and right.abs() <= max_value and typed.abs() <= max_value
+  }
+
+  right.abs() <= max_value and typed.abs() <= max_value and is_slip(kind, right, typed, decimals)
+}
+
+pub spec fn is_any_short_slip(right: Int, typed: Int, decimals: Int) -> Bool {
+  is_short_slip(:swapped_pair, right, typed, decimals)
+    or is_short_slip(:shifted_point, right, typed, decimals)
+    or is_short_slip(:doubled_digit, right, typed, decimals)
+    or is_short_slip(:reversed_sign, right, typed, decimals)
+}
+
 // Whether two slips in a row would turn the right amount into the typed one, and fewer wouldn't.
 pub spec fn needs_two_slips(right: Int, typed: Int, decimals: Int) -> Bool {
-  right != typed and not is_any_slip(right, typed, decimals) and any halfway: Int {
-    is_any_slip(right, halfway, decimals) and is_any_slip(halfway, typed, decimals)
+  right != typed and not is_any_short_slip(right, typed, decimals) and any halfway: Int {
+    is_any_short_slip(right, halfway, decimals) and is_any_short_slip(halfway, typed, decimals)
   }
 }
 
 // The digit at this place changed places with the one on its left.
 pub spec fn is_swap(from: Int, to: Int, place: Int) -> Bool {
   opaque
-  every at in 0..16 {
-    digit_at(to, at)
-      == digit_at(from, if at == place { at + 1 } else if at == place + 1 { place } else { at })
+  every at: Int {
+    at < 0
+      or digit_at(to, at)
+        == digit_at(from, if at == place { at + 1 } else if at == place + 1 { place } else { at })
   }
 }
 
@@ -60,16 +77,16 @@ pub spec fn is_shift(from: Int, to: Int, count: Int) -> Bool {
 // The digit at this place was typed twice, which pushed those before it to the left.
 pub spec fn is_double_leftward(from: Int, to: Int, place: Int) -> Bool {
   opaque
-  digit_at(from, 15) == 0 and every at in 0..16 {
-    digit_at(to, at) == digit_at(from, if at <= place { at } else { at - 1 })
+  every at: Int {
+    at < 0 or digit_at(to, at) == digit_at(from, if at <= place { at } else { at - 1 })
   }
 }
 
 // It pushed those after it to the right instead, in place of a last zero that wasn't typed.
 pub spec fn is_double_rightward(from: Int, to: Int, place: Int) -> Bool {
   opaque
-  digit_at(from, 0) == 0 and every at in 0..16 {
-    digit_at(to, at) == digit_at(from, if at >= place { at } else { at + 1 })
+  digit_at(from, 0) == 0 and every at: Int {
+    at < 0 or digit_at(to, at) == digit_at(from, if at >= place { at } else { at + 1 })
   }
 }
 

@@ -2,7 +2,7 @@
 part of slips
 
 spec fn Query.seeks(self, kind: Kind, right: Int) -> Bool {
-  is_slip(kind, right, @typed.value(), @decimals) and @wants(right)
+  is_short_slip(kind, right, @typed.value(), @decimals) and @wants(right)
 }
 
 spec fn misses_none(found: [Correction], query: Query, kind: Kind) -> Bool {
@@ -116,9 +116,8 @@ proof fn zero_has_no_slip(query: Query, kind: Kind, right: Int) {
 
   size = right.abs()
   if 0 < size <= packed.max_value {
-    prove every place in 0..15 { not typing.is_swap(size, 0, place) }
-
-    prove every place in 1..16 { not typing.is_double_rightward(size, 0, place) }
+    typing.short_slip_is_within(size, 0)
+    typing.nothing_moves_to_zero(size)
   }
 }
 
@@ -130,6 +129,7 @@ proof fn swap_is_found(found: [Correction], query: Query, right: Int) {
 
   claim is_found
 
+  typing.short_slip_is_within(right.abs(), packed.spelled(digits))
   prove every place in 0..15 {
     if typing.is_swap(right.abs(), packed.spelled(digits), place) { is_found }
   } by {
@@ -150,6 +150,7 @@ proof fn shift_is_found(found: [Correction], query: Query, right: Int) {
 
   claim is_found
 
+  typing.short_slip_is_within(right.abs(), packed.spelled(digits))
   prove every count in 1..16 {
     if typing.is_shift(packed.spelled(digits), right.abs(), count) { is_found }
   } by {
@@ -181,6 +182,7 @@ proof fn double_is_found(found: [Correction], query: Query, right: Int) {
 
   claim is_found
 
+  typing.short_slip_is_within(right.abs(), packed.spelled(digits))
   prove every place in 0..15 {
     if typing.is_double_leftward(right.abs(), packed.spelled(digits), place) { is_found }
   } by {

@@ -2,7 +2,7 @@
 part of slips
 
 spec fn Query.is_undone_by(self, kind: Kind, right: Amount) -> Bool {
-  is_slip(kind, right.value(), @typed.value(), @decimals)
+  is_short_slip(kind, right.value(), @typed.value(), @decimals)
 }
 
 spec fn Query.wants(self, right: Int) -> Bool { not (@wanted is some(wanted) and wanted != right) }
