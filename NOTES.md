@@ -19,8 +19,8 @@
   the run, including a heading, a currency sign or a decimal comma such as 12,50.
 - A column has two decimal places, or as many as its longest amount or its total has. So 1.234 typed
   for 12.34 is found, and the whole column is then searched and printed to three places.
-- The 16 digits include those decimal places. A correction has to fit in them too, and so does the
-  step between two slips in one amount. The column's own total may be larger.
+- The 16 digits include those decimal places. The column's own total may be larger, and so may a
+  single slip's correction. Both corrections of a pair have to fit in them, even in one amount.
 - If one amount's decimal places would take another past 16 digits, the run stops, and names both.
 - A swap may involve a zero in front of an amount, so 5.25 may be a slip for 50.25 (typed as 05.25),
   and 10.25 for 1.25 (read as 01.25).

@@ -57,8 +57,9 @@ written amount means. The proofs take those two files as right, along with Stet'
 - **Every suggestion makes the total exactly right,** whether it's a single slip or a pair.
 - **Every suggestion is a real slip,** or two of them, and carries just the kinds that it could be.
 - **No single slip that fits is left out** of a report that finishes, despite the pruning by
-  remainders. Without `--pairs`, nor is any pair on two lines, or any amount that takes two slips to
-  put right.
+  remainders, and however many digits its correction has.
+- **Nor is a pair,** on two lines or in one amount, if the total is wrong and `--pairs` isn't given.
+  That covers the pairs whose corrections fit in 16 digits, at the column's decimal places.
 - **Single slips come first.** No pair is printed until they all have been.
 - **A suggestion's line of text** has its line number, the amount that was read and the corrected
   amount, each with the right digits, sign and point.
@@ -66,9 +67,8 @@ written amount means. The proofs take those two files as right, along with Stet'
   enforce that as it runs, too.
 - **It never panics,** though it can still run out of memory.
 
-A correction only counts if it fits in 16 digits too. The proofs start at `Builder.add_line` in
-src/columns.stet, which is given each line of the input. They stop at `print` in src/report.stet,
-which passes each line of the report on to standard output.
+The proofs start at `Builder.add_line` in src/columns.stet, which is given each line of the input.
+They stop at `print` in src/report.stet, which passes each line of the report on to standard output.
 
 ## What's only tested
 Tests compare whole reports with those of a plain model, which mistypes amounts as text

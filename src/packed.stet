@@ -121,6 +121,12 @@ pub fn swap_pair(digits: Digits, place: PairPlace) -> Digits {
   digits ^ differing ^ (differing << 4)
 }
 
+// Exchanges the sixteenth digit with a zero on its left. The result is a plain number, since it
+// may have seventeen digits.
+pub fn swap_past_end(digits: Digits) -> Int {
+  value(digits) + 9 * 1_000_000_000_000_000 * digit(digits, max_digits - 1)
+}
+
 // Removes a digit, and closes the gap by moving the digits on its left down.
 pub fn remove_closing_from_left(digits: Digits, place: Place) -> Digits {
   claim every at in 0..15 {

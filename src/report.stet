@@ -4,7 +4,7 @@ import ./amounts
 import ./columns { Column }
 import ./notation
 import ./pairs { Pairs }
-import ./search { Chain, Fix }
+import ./search { Chain, Fix, Single }
 import ./slips { Kind, Kinds }
 import ./typing
 
@@ -38,8 +38,8 @@ spec fn has_printed_singles(column: Column) -> Bool {
     every right: i128 {
       if typing.is_any_slip(right, search.value_at(column, row), column.decimals)
           and search.balances_with(column, row, right) {
-        any single_line(_, fix) returned line {
-          fix.gives(column, row, right) and print(line, _) returned _
+        any single_line(_, single) returned line {
+          single.row == row and single.right == right and print(line, _) returned _
         }
       }
     }
@@ -82,14 +82,14 @@ fn write_singles(column: Column, add: fn([u8]) fails io.Error) -> Int {
 
   singles = search.singles(column)
   print(heading(singles.size, "single slip", "single slips"), add)
-  for done, fix in singles {
+  for done, single in singles {
     invariant every at in 0..done {
       any single_line(_, listed) returned line {
         listed == singles[at] and print(line, _) returned _
       }
     }
 
-    print(single_line(column, fix), add)
+    print(single_line(column, single), add)
   }
 
   singles.size
@@ -167,11 +167,11 @@ fn heading(count: i128, singular: Str, plural: Str) -> Text {
   "\n{count.text().with_commas()} {noun} would explain it:\n"
 }
 
-fn single_line(column: Column, fix: Fix) -> Text {
-  proved require search.balances(column, fix) and search.is_real(column, fix)
-  claim result == "  {describe(column, fix)}\n"
+fn single_line(column: Column, single: Single) -> Text {
+  proved require single.explains(column)
+  claim result == "  {correction(column, single.row, single.right, single.kinds)}\n"
 
-  "  {describe(column, fix)}\n"
+  "  {correction(column, single.row, single.right, single.kinds)}\n"
 }
 
 fn chain_line(column: Column, chain: Chain) -> Text {
@@ -197,15 +197,21 @@ fn pair_line(column: Column, first: Fix, second: Fix) -> Text {
 
 fn describe(column: Column, fix: Fix) -> Text {
   require fix.row < column.entries.size
-  spec line = column.entries[fix.row].line
-  spec from = search.value_at(column, fix.row)
   claim result
-    == "line {line}: {money(column, from)} -> {money(column, from + fix.change)} ({names(fix.kinds)})"
+    == correction(column, fix.row, search.value_at(column, fix.row) + fix.change, fix.kinds)
 
-  entry = column.entries[fix.row]
-  typed = entry.amount.value()
-  right = money(column, typed + fix.change)
-  "line {entry.line}: {money(column, typed)} -> {right} ({names(fix.kinds)})"
+  correction(column, fix.row, column.entries[fix.row].amount.value() + fix.change, fix.kinds)
+}
+
+fn correction(column: Column, row: Size, right: i128, kinds: Kinds) -> Text {
+  require row < column.entries.size, right > i128.min_value()
+  spec line = column.entries[row].line
+  spec from = search.value_at(column, row)
+  claim result == "line {line}: {money(column, from)} -> {money(column, right)} ({names(kinds)})"
+
+  entry = column.entries[row]
+  typed = money(column, entry.amount.value())
+  "line {entry.line}: {typed} -> {money(column, right)} ({names(kinds)})"
 }
 
 fn names(kinds: Kinds) -> Text {

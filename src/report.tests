@@ -104,13 +104,13 @@ test "a slip is found wherever it turns a long amount into one of at most sixtee
   digits = "{sample.value().abs()}"
   long = each("{digits[..1]}0{digits[1..]}", digits).pad_end(each(17, 18), '0')
   right = (long.to_int() else panic("these are digits")) * sample.value().sign()
+
+  // Credits bring the expected total down to sixteen digits. A total that's one off is a near miss.
+  credits = List.filled(right.abs() / (9 * 10.pow(15)), -9 * 10.pow(15) * right.sign())
+  expected = right + credits.sum() + each(0, right.sign())
   for (_, mistyped) in model.mistypings(right, decimals) {
     if mistyped.abs() >= 10.pow(16) { continue }
-
-    // Credits bring the expected total down to sixteen digits.
-    credits = List.filled(right.abs() / (9 * 10.pow(15)), -9 * 10.pow(15) * right.sign())
     typed = [mistyped] + credits
-    expected = right + credits.sum() + each(0, right.sign())
     singles = report_lines(typed, expected, decimals, 0).filter(line => line.starts_with("  line"))
     expect singles == model.single_lines(typed, expected, decimals)
   }

@@ -5,24 +5,32 @@ import ./amounts { Amount, Change }
 import ./columns { Column }
 import ./packed { DigitCount, max_value }
 import ./slips { Kind, Kinds }
-import ./typing { is_any_slip, is_any_short_slip, is_short_slip, needs_two_slips }
+import ./typing { is_any_slip, is_any_short_slip, is_short_slip, is_slip, needs_two_slips }
 
-// The most that two slips can change is the signs of two of the largest amounts.
+// The most that two short slips can change is the signs of two of the largest amounts.
 pub type Shortfall = Int where -4 * max_value <= it <= 4 * max_value
 
-// A correction adds `change` to the amount at `row`, which is an index into the column's entries.
-// `kinds` has every kind of slip that it would undo.
+// The amount that should have been at `row`, which is an index into the column's entries, and every
+// kind of slip that would explain it. It may have any number of digits.
+pub data Single { row: Size, right: i128, kinds: Kinds }
+
+// One correction of a pair adds `change` to the amount at `row`, and leaves it short enough to
+// pack. `kinds` has every kind of slip that it would undo.
 pub data Fix { row: Size, change: Change, kinds: Kinds }
 
 // Two corrections to one amount. The second applies to the result of the first.
 pub data Chain { first: Fix, second: Fix }
 
-// Whether the column adds up to the expected total once this fix is made.
-pub spec fn balances(column: Column, fix: Fix) -> Bool {
-  fix.row < column.entries.size and corrected(values_of(column), fix).sum() == column.expected
+// Whether it makes the total right by undoing a slip, and names just the kinds that it could be.
+pub spec fn Single.explains(self, column: Column) -> Bool {
+  balances_with(column, @row, @right)
+    and is_any_slip(@right, value_at(column, @row), column.decimals)
+    and every kind: Kind {
+      @kinds.has(kind) == is_slip(kind, @right, value_at(column, @row), column.decimals)
+    }
 }
 
-// Whether it does once both of these are made.
+// Whether the column adds up to the expected total once both of these fixes are made.
 pub spec fn both_balance(column: Column, first: Fix, second: Fix) -> Bool {
   first.row < column.entries.size
     and second.row < column.entries.size
@@ -83,15 +91,15 @@ spec fn corrected(values: [Int], fix: Fix) -> [Int] {
 }
 
 // Returns each correction that would make the total right by itself, in the column's order.
-pub fn singles(column: Column) -> List<Fix> {
-  claim every fix in result { balances(column, fix) and is_real(column, fix) }
+pub fn singles(column: Column) -> List<Single> {
+  claim every single in result { single.explains(column) }
 
   // No single slip that fits is left out, however long its correction is.
   claim every row in 0..column.entries.size {
     every right: i128 {
       if is_any_slip(right, value_at(column, row), column.decimals)
           and balances_with(column, row, right) {
-        any fix in result { fix.gives(column, row, right) }
+        any single in result { single.row == row and single.right == right }
       }
     }
   }
@@ -99,14 +107,14 @@ pub fn singles(column: Column) -> List<Fix> {
   claim every at in 1..result.size { result[at - 1].row < result[at].row }
 
   proof one_amount_balances(column)
-  change = reachable_shortfall(column) else return []
-  var fixes = List<Fix>()
+  var found = List<Single>()
   for row, entry in column.entries {
-    kinds = slips.kinds_for(entry.amount, column.decimals, change)
-    if not kinds.is_empty() { fixes.push(Fix { row, change, kinds }) }
+    right = entry.amount.value() + column.shortfall()
+    kinds = slips.kinds_between(right, entry.amount, column.decimals)
+    if not kinds.is_empty() { found.push(Single { row, right, kinds }) }
   }
 
-  fixes
+  found
 }
 
 // Returns a chain for each amount that two slips would put right, and one wouldn't.
@@ -170,7 +178,7 @@ fn find_chain(row: Size, typed: Amount, decimals: DigitCount, change: Shortfall)
 
 fn is_smaller(step: Change, other: Change) -> Bool { (step.abs(), step) < (other.abs(), other) }
 
-// Returns none if there's nothing to explain, or too much.
+// Returns none if there's nothing to explain, or too much for a pair.
 pub fn reachable_shortfall(column: Column) -> Shortfall? {
   shortfall = column.shortfall()
   if shortfall == 0 { none } else { Shortfall.of(shortfall) }

@@ -1,10 +1,10 @@
 // The kinds of typing slip, and how to undo each of them.
 part proofs/slips, proofs/coverage
 
-import ./amounts { Amount, Change }
+import ./amounts { Amount, Change, Value }
 import ./packed { DigitCount, Digits, PairPlace, Place, max_digits }
 import ./sieves { Sieve }
-import ./typing { is_short_slip }
+import ./typing { is_short_slip, is_slip }
 
 pub table Kind  | label: Str {
   swapped_pair  | "swapped pair"
@@ -59,7 +59,47 @@ type Query { typed: Amount, decimals: DigitCount, wanted: Int?, sieve: Sieve }
     none => @sieve == sieves.everything
   }
 
-// Returns the kinds of slip whose correction would change the typed amount by just this much.
+// Returns the kinds of slip that would turn the right amount, however long, into the typed one.
+pub fn kinds_between(right: i128, typed: Amount, decimals: DigitCount) -> Kinds {
+  require right > i128.min_value()
+  claim every kind: Kind {
+    result.has(kind) == is_slip(kind, right, typed.value(), decimals)
+  }
+
+  if Value.of(right) is some(short) { return kinds_for(typed, decimals, short - typed.value()) }
+
+  // It's too long to pack, so the slip shortened it. Only a shifted point can do that, or a swap
+  // that put a zero in front of the sixteen digits that are left.
+  from = right.abs()
+  to = packed.value(typed.digits)
+  proof typing.shortening_slips(from, typed.digits)
+  var kinds = Kinds.empty()
+  if (right < 0) != typed.is_negative { return kinds }
+  if from == packed.swap_past_end(typed.digits) { kinds = kinds.adding(:swapped_pair) }
+  if has_zeros_added(from, to) { kinds = kinds.adding(:shifted_point) }
+  kinds
+}
+
+// Whether the longer number is the shorter one with some zeros after it.
+fn has_zeros_added(longer: i128, shorter: Int) -> Bool {
+  proved require longer > shorter >= 0
+  claim result == any count: Int { count >= 1 and typing.is_shift(shorter, longer, count) }
+
+  var rest = longer
+  spec var dropped = 0
+  while rest > shorter and rest % 10 == 0 {
+    invariant 0 <= dropped and rest > 0 and longer == rest * pow10(dropped)
+    invariant dropped == 0 or 10 * rest > shorter
+
+    rest /= 10
+    spec dropped += 1
+  }
+
+  proof typing.zeros_are_counted(longer, shorter, rest, dropped)
+  rest == shorter
+}
+
+// Returns the kinds of short slip whose correction would change the typed amount by just this much.
 pub fn kinds_for(typed: Amount, decimals: DigitCount, change: Change) -> Kinds {
   claim every kind: Kind {
     result.has(kind) == is_short_slip(kind, typed.value() + change, typed.value(), decimals)
@@ -79,8 +119,8 @@ pub fn kinds_for(typed: Amount, decimals: DigitCount, change: Change) -> Kinds {
   kinds
 }
 
-// Returns each other amount that one slip would have turned into the typed one. An amount may come
-// up more than once, as 0.90 does for 9.00.
+// Returns each other amount that one short slip would have turned into the typed one. An amount may
+// come up more than once, as 0.90 does for 9.00.
 pub fn corrections(typed: Amount, decimals: DigitCount) -> List<Correction> {
   claim every found in result {
     is_short_slip(found.kind, found.right.value(), typed.value(), decimals)

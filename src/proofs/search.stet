@@ -4,7 +4,7 @@ part of search
 // Only one amount in each row would make the total right.
 proof fn one_amount_balances(column: Column) {
   claim every row in 0..column.entries.size {
-    every right: Int {
+    every right: i128 {
       balances_with(column, row, right)
         == (right == value_at(column, row) + column.expected - column.total)
     }

@@ -140,3 +140,74 @@ pub proof fn nothing_moves_to_zero(number: Int) {
 
   digits_differ(number, 0, 16)
 }
+
+// Says which slips turn a longer number into one that can be packed. It may be as long as an i128.
+pub proof fn shortening_slips(right: Int, typed: Digits) {
+  spec to = spelled(typed)
+
+  require max_value < right < pow10(39)
+
+  claim (any place: Int { place >= 0 and is_swap(right, to, place) })
+    == (right == packed.swap_past_end(typed))
+  claim every place: Int { place < 0 or not is_double_leftward(right, to, place) }
+  claim every place in 1..16 { not is_double_rightward(right, to, place) }
+  claim every count: Int { not is_shift(right, to, count) }
+
+  has_sixteen_digits(to)
+  has_seventeenth_digit(right)
+  swap_past_end_undoes(typed, right)
+}
+
+proof fn has_seventeenth_digit(number: Int) {
+  require max_value < number < pow10(39)
+  claim any at in 16..39 { digit_at(number, at) != 0 }
+
+  rest = number % 10_000_000_000_000_000
+  prove every at in 0..16 { digit_at(rest, at) == digit_at(number, at) } by { cases at }
+  has_sixteen_digits(rest)
+  digits_differ(number, rest, 39)
+}
+
+proof fn swap_past_end_undoes(typed: Digits, right: Int) {
+  spec moved = packed.swap_past_end(typed)
+  spec to = spelled(typed)
+
+  require 0 <= right < pow10(39)
+
+  claim is_swap(right, to, 15) == (right == moved)
+
+  digits_are_spelled(typed)
+  has_sixteen_digits(to)
+  prove every at in 0..15 { digit_at(moved, at) == digit_at(to, at) } by { cases at }
+  prove digit_at(moved, 15) == 0 and digit_at(moved, 16) == digit_at(to, 15)
+  prove every at: Int { at < 17 or digit_at(moved, at) == 0 } by {
+    if at >= 17 { pow10_grows(17, at) }
+  }
+
+  prove is_swap(moved, to, 15)
+  if right != moved { digits_differ(right, moved, 39) }
+}
+
+// Dropping zeros from the longer number stopped at `rest`, so only that count of them can fit.
+pub proof fn zeros_are_counted(longer: Int, shorter: Int, rest: Int, dropped: Int) {
+  require 0 <= shorter < longer < pow10(39), dropped >= 0, rest > 0, longer == rest * pow10(dropped)
+  require rest <= shorter or rest % 10 != 0, dropped == 0 or 10 * rest > shorter
+  claim (rest == shorter) == any count: Int { count >= 1 and is_shift(shorter, longer, count) }
+
+  if dropped >= 39 { pow10_grows(39, dropped) }
+  prove dropped < 39
+  prove rest != shorter or (dropped >= 1 and is_shift(shorter, longer, dropped))
+  prove every count: Int {
+    if count >= 1 and is_shift(shorter, longer, count) { rest == shorter }
+  } by {
+    if count > dropped {
+      pow10_of_sum(count - dropped, dropped)
+      prove rest == shorter * pow10(count - dropped)
+      prove rest == 10 * (shorter * pow10(count - dropped - 1))
+    } else if count < dropped {
+      pow10_of_sum(dropped - count, count)
+      prove shorter == rest * pow10(dropped - count)
+      pow10_grows(1, dropped - count)
+    }
+  }
+}
