@@ -63,6 +63,7 @@ written amount means. The proofs take those two files as right, along with Stet'
 - **Single slips come first.** No pair is printed until they all have been.
 - **A suggestion's line of text** has its line number, the amount that was read and the corrected
   amount, each with the right digits, sign and point.
+- **A finished report exits with 1** just if the total is wrong and none of those slips or pairs fits.
 - **Your amounts are never changed.** The program only reads files. The limits in package.stet
   enforce that as it runs, too.
 - **It never panics,** though it can still run out of memory.
@@ -75,8 +76,8 @@ Tests compare whole reports with those of a plain model, which mistypes amounts 
 (src/model.tests), for any digits and 2 to 16 decimal places. That checks the two definitions above
 from another side. Only tests cover:
 
-- The command line, splitting the input into lines, and the output reaching the terminal.
-- The summary, the counts in the headings, the exit codes and the error messages.
+- Reading the command line, splitting the input into lines, and the output reaching the terminal.
+- The summary, the counts in the headings, and the words and exit codes of errors.
 - The words that name the kinds of slip, and where the commas go in a printed amount.
 - That nothing else is printed, that no pair is listed twice, and the order of the pairs.
 - Which pairs `--pairs N` lists, and which first step is shown for two slips in one amount.

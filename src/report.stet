@@ -24,6 +24,9 @@ pub fn write(column: Column, max_pairs: Size?, add: fn([u8]) fails io.Error) -> 
   }
 
   claim (succeeds and result is :balanced) == (succeeds and column.total == column.expected)
+  claim if succeeds {
+    (result is :explained) == (has_single(column) or has_pair(column))
+  }
 
   print(summary(column), add)
   if column.shortfall() == 0 { return :balanced }
@@ -31,6 +34,27 @@ pub fn write(column: Column, max_pairs: Size?, add: fn([u8]) fails io.Error) -> 
   single_count = write_singles(column, add)
   pair_count = write_pairs(column, max_pairs, add)
   if single_count > 0 or pair_count > 0 { :explained } else { :unexplained }
+}
+
+spec fn has_single(column: Column) -> Bool {
+  any row in 0..column.entries.size {
+    any right: i128 {
+      typing.is_any_slip(right, search.value_at(column, row), column.decimals)
+        and search.balances_with(column, row, right)
+    }
+  }
+}
+
+spec fn has_pair(column: Column) -> Bool {
+  (any first: Fix {
+    any second: Fix { pairs.fits(column, first, second) }
+  })
+    or any row in 0..column.entries.size {
+      any right: Int {
+        typing.needs_two_slips(right, search.value_at(column, row), column.decimals)
+          and search.balances_with(column, row, right)
+      }
+    }
 }
 
 spec fn has_printed_singles(column: Column) -> Bool {
@@ -78,7 +102,9 @@ fn print(text: Str, add: fn([u8]) fails io.Error) { add(text) }
 
 // Returns how many there are.
 fn write_singles(column: Column, add: fn([u8]) fails io.Error) -> Int {
-  claim if succeeds { has_printed_singles(column) }
+  claim if succeeds {
+    has_printed_singles(column) and (result > 0) == has_single(column)
+  }
 
   singles = search.singles(column)
   print(heading(singles.size, "single slip", "single slips"), add)
@@ -101,9 +127,22 @@ fn write_pairs(column: Column, max_pairs: Size?, add: fn([u8]) fails io.Error) -
     has_printed_chains(column) and has_printed_pairs(column)
   }
 
+  claim if succeeds { (result > 0) == has_pair(column) }
+
   chains = search.chains(column)
   found = pairs.find(column)
   count = chains.size + found.count()
+  prove if chains.size > 0 { has_pair(column) } by {
+    chain = chains[0]
+    right = search.value_at(column, chain.first.row) + chain.first.change + chain.second.change
+    prove search.balances_with(column, chain.first.row, right)
+  }
+
+  prove if found.matches.size > 0 { has_pair(column) } by {
+    range = found.matches[0]
+    prove pairs.fits(column, found.fixes[range.first], found.fixes[range.start])
+  }
+
   print(heading(count, "pair of slips", "pairs of slips"), add)
 
   // Two slips in one amount come first, since there's only one receipt to check.

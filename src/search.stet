@@ -124,11 +124,9 @@ pub fn chains(column: Column) -> List<Chain> {
   }
 
   claim every chain in result {
-    not may_be(
-      column,
-      chain.first.row,
-      value_at(column, chain.first.row) + chain.first.change + chain.second.change,
-    )
+    typed = value_at(column, chain.first.row)
+    right = typed + chain.first.change + chain.second.change
+    needs_two_slips(right, typed, column.decimals) and balances_with(column, chain.first.row, right)
   }
 
   claim every row in 0..column.entries.size {
