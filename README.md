@@ -24,7 +24,8 @@ Write amounts as `1204.5`, `1,204.50`, `-8.10` or `(8.10)`, with up to 16 digits
 many pairs that fit by chance, so `--pairs 10` lists only the first ten.
 
 It exits with 0 if the total is right or it found an explanation, with 1 if it found none, and with
-2 if it couldn't read the input.
+2 if it couldn't read the input. If the report is cut off, it exits with 101, or with 141 for a
+closed pipe.
 
 ## The slips
 

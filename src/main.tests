@@ -1,5 +1,7 @@
 // These tests run the real main on a simulated machine.
 import server/scenarios { CommandResult, read_file, run_command, start_command }
+import ./amounts
+import ./model { WideSample }
 
 const receipts = "12.50\n19.05\n\n240.00\n"
 
@@ -19,6 +21,28 @@ test "a column that's right, from a file or standard input" with scenarios {
     expect run_command("271.55 -", input: "\u{feff}12.5\r\n 19.05 \r\n240") == right
     expect run_command("-8.10", input: "(8.10)\n").exit_code == 0
     expect run_command("0", input: "").stdout == "The total of 0 amounts is 0.00, as expected.\n"
+  })
+}
+
+// One line of a column that was exported or pasted, where amounts are often lined up by spaces.
+data Row { sample: WideSample, indent: u8, has_cr: Bool, after_blank: Bool }
+
+test "every line of the input counts in full, however it's laid out" (
+  rows: List<Row>,
+  has_last_newline: Bool,
+) with scenarios {
+  var input = ""
+  for row in rows {
+    ending = if row.has_cr { "\r\n" } else { "\n" }
+    if row.after_blank { input.add(ending) }
+    input.add("{" ".repeat(row.indent)}{model.text_of(row.sample.value(), 2)}{ending}")
+  }
+
+  total = amounts.format(rows.sum(row => i128(row.sample.value())), 2)
+  with_tool(() => {
+    result =
+      run_command("0 --pairs 0", input: if has_last_newline { input } else { input.trim_end() })
+    expect result.stdout.starts_with("The total of {rows.size.with_noun("amount")} is {total}, ")
   })
 }
 

@@ -36,17 +36,27 @@ check_suggestions() {
   ' column out
 }
 
+# The headings count just what's listed, and what's said not to be.
+check_counts() {
+  awk '
+    { gsub(/[,(]/, "") }
+    /would explain it:/ { left += $1 }
+    /^  line/ { left -= 1 }
+    /not listed/ { left -= $1 }
+    /^$/ && left != 0 { exit 1 }
+    END { exit left != 0 }
+  ' out || { echo "a heading has the wrong count"; exit 1; }
+}
+
 total=$(make_column 2000)
 "$PROGRAM" "$total" column > out
 grep -qxF '  line 2000: 19.05 -> 10.95 (swapped pair)' out
 check_suggestions
-
-# The headings count just what's listed.
-counted=$(awk '/would explain it:/ { gsub(/,/, ""); count += $1 } END { print count }' out)
-[ "$counted" = "$(grep -c '^  line' out)" ]
+check_counts
 
 total=$(make_column 1000000)
 "$PROGRAM" "$total" column --pairs 1000 > out
 grep -qxF '  line 1000000: 19.05 -> 10.95 (swapped pair)' out
 grep -q 'not listed' out
 check_suggestions
+check_counts

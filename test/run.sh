@@ -33,6 +33,14 @@ expect_text out '728.45 less'
 expect_exit 2 "$PROGRAM" 1 missing
 expect_text err 'no such file or folder'
 
+expect_exit 2 "$PROGRAM" 1 < .
+expect_text err "it's a folder"
+
+if [ -c /dev/full ]; then
+  expect_exit 101 sh -c '"$0" 263.45 receipts > /dev/full' "$PROGRAM"
+  expect_text err 'the output is incomplete'
+fi
+
 expect_exit 0 "$PROGRAM" --help
 expect_text out usage
 
