@@ -88,8 +88,8 @@ fn has_zeros_added(longer: i128, shorter: Int) -> Bool {
   var rest = longer
   spec var dropped = 0
   while rest > shorter and rest % 10 == 0 {
-    invariant 0 <= dropped and rest > 0 and longer == rest * pow10(dropped)
-    invariant dropped == 0 or 10 * rest > shorter
+    // The prover finds this by itself, but it says what `dropped` is for.
+    invariant dropped >= 0 and longer == rest * pow10(dropped)
 
     rest /= 10
     spec dropped += 1

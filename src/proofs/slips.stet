@@ -60,7 +60,6 @@ proof fn removal_from_left_is_slip(query: Query, place: PairPlace) {
   claim query.is_undone_by(:doubled_digit, query.with_digits(right))
 
   typing.removal_from_left_undoes(digits, place, packed.spelled(right))
-  prove digits != 0 and right != 0 and right != digits by bits
   keeps_sign(query, right)
 }
 

@@ -23,7 +23,6 @@ pub proof fn removal_from_left_undoes(typed: Digits, place: PairPlace, right: In
   same_digits(right, packed.remove_closing_from_left(typed, place))
   if is_double_leftward(right, spelled(typed), place) {
     prove digit_at(right, 15) == digit_at(spelled(typed), 16)
-    prove every at in place..15 { digit_at(right, at) == digit_at(spelled(typed), at + 1) }
   }
 }
 
@@ -80,16 +79,12 @@ pub proof fn short_slip_is_within(right: Int, typed: Int) {
     if count >= 16 { pow10_grows(16, count) }
   }
 
-  has_sixteen_digits(right)
-  has_sixteen_digits(typed)
   digits_differ(right, typed, 16)
 }
 
 proof fn has_sixteen_digits(number: Int) {
   require 0 <= number <= max_value
-  claim every at: Int { at < 16 or digit_at(number, at) == 0 } by {
-    if at >= 16 { pow10_grows(16, at) }
-  }
+  claim every at: Int { at < 16 or digit_at(number, at) == 0 }
 }
 
 proof fn digits_differ(number: Int, other: Int, size: Size) {
@@ -163,8 +158,7 @@ proof fn has_seventeenth_digit(number: Int) {
   claim any at in 16..39 { digit_at(number, at) != 0 }
 
   rest = number % 10_000_000_000_000_000
-  prove every at in 0..16 { digit_at(rest, at) == digit_at(number, at) } by { cases at }
-  has_sixteen_digits(rest)
+  prove every at in 0..16 { digit_at(rest, at) == digit_at(number, at) }
   digits_differ(number, rest, 39)
 }
 
@@ -184,7 +178,6 @@ proof fn swap_past_end_undoes(typed: Digits, right: Int) {
     if at >= 17 { pow10_grows(17, at) }
   }
 
-  prove is_swap(moved, to, 15)
   if right != moved { digits_differ(right, moved, 39) }
 }
 
@@ -195,19 +188,14 @@ pub proof fn zeros_are_counted(longer: Int, shorter: Int, rest: Int, dropped: In
   claim (rest == shorter) == any count: Int { count >= 1 and is_shift(shorter, longer, count) }
 
   if dropped >= 39 { pow10_grows(39, dropped) }
-  prove dropped < 39
-  prove rest != shorter or (dropped >= 1 and is_shift(shorter, longer, dropped))
   prove every count: Int {
     if count >= 1 and is_shift(shorter, longer, count) { rest == shorter }
   } by {
     if count > dropped {
       pow10_of_sum(count - dropped, dropped)
-      prove rest == shorter * pow10(count - dropped)
       prove rest == 10 * (shorter * pow10(count - dropped - 1))
     } else if count < dropped {
       pow10_of_sum(dropped - count, count)
-      prove shorter == rest * pow10(dropped - count)
-      pow10_grows(1, dropped - count)
     }
   }
 }
