@@ -120,6 +120,7 @@ pub type Builder {
 pub fn Builder.new(expected_total: [u8]) -> Builder fails ColumnError {
   claim succeeds == is_amount(expected_total)
   claim if succeeds { result.source == Source { total: expected_total, lines: [] } }
+  claim if fails { fails :bad_amount(:total, _) }
 
   expected = amounts.parse(expected_total) catch problem { fail :bad_amount(:total, problem) }
   Builder { expected, source: proof_only(Source { total: expected_total, lines: [] }) }
@@ -159,6 +160,7 @@ pub fn Builder.finish(self) -> Column fails ColumnError {
   claim if fails :no_room_to_pad(padded, widest) {
     decimals_of(@source.text_at(widest.origin)) == widest.decimals
       and is_too_long(@source.text_at(padded), widest.decimals)
+      and not is_too_long_alone(@source.text_at(padded))
   }
 
   // A stray third decimal place may be the very slip that we're looking for, so it's kept.
