@@ -5,6 +5,14 @@
   has two readings, both count, since a spare suggestion costs less than a missed one. But a
   "swapped pair" is only two digits that are next to each other.
 - **Can both slips of a pair be in one amount?** They can, here.
+- **How far should the search for pairs go?** The spec only promises every single slip. Pairs keep
+  to the column's decimal places and to 16 digits, since there could otherwise be no end to them. So
+  1.25 and 3.75, typed for 0.125 and 0.375, get "No pair of slips would explain it" if the total is
+  given as 0.50, and are found if it's given as 0.500. It could try a place or two more, at the cost
+  of suggesting fractions of a cent.
+- **Is 16 digits enough for what's typed?** One amount with a spreadsheet's stray digits, such as
+  1.10000000000001, stops any column that has an amount or a total of 100 or more. The alternatives
+  are to round it, which rule 5 forbids, or to hold more digits.
 
 ## Rules that must always hold
 1. Every suggested correction makes the column total exactly right.

@@ -41,7 +41,8 @@ closed pipe.
 An amount is sixteen packed decimal digits in a 64-bit word (src/packed.stet), so undoing a slip is
 a few masks and shifts (src/slips.stet). When it looks for one slip with a given change, remainders
 modulo 9 and 11 say which slips are worth trying (src/sieves.stet). For slips on two lines, it sorts
-every possible change, and matches them from both ends (src/pairs.stet).
+every possible change, and matches them from both ends (src/pairs.stet). A single slip's correction
+that's too long to pack is tested as a plain number.
 
 For 2,000 amounts it printed all 63,193 pairs in 0.03 s. With `--pairs 10`, 100,000 amounts took
 0.3 s and 62 MB, and a million took 3.7 s and 600 MB.
@@ -64,7 +65,8 @@ written amount means. The proofs take those two files as right, along with Stet'
 - **Single slips come first.** No pair is printed until they all have been.
 - **A suggestion's line of text** has its line number, the amount that was read and the corrected
   amount, each with the right digits, sign and point.
-- **A finished report exits with 1** just if the total is wrong and none of those slips or pairs fits.
+- **If a report exits with 0 or 1,** it was finished, and the code is 1 just if the total is wrong
+  and none of those slips or pairs fits.
 - **Your amounts are never changed.** The program only reads files. The limits in package.stet
   enforce that as it runs, too.
 - **It never panics,** though it can still run out of memory.
@@ -78,7 +80,8 @@ Tests compare whole reports with those of a plain model, which mistypes amounts 
 from another side. Only tests cover:
 
 - Reading the command line, splitting the input into lines, and the output reaching the terminal.
-- The summary, the counts in the headings, and the words and exit codes of errors.
+- The summary, the counts in the headings, the wording of errors, and when it exits with a code
+  other than 0 or 1.
 - The words that name the kinds of slip, and where the commas go in a printed amount.
 - That nothing else is printed, that no pair is listed twice, and the order of the pairs.
 - Which pairs `--pairs N` lists, and which first step is shown for two slips in one amount.

@@ -48,16 +48,16 @@ fn main() -> u8 {
     after read_column(_) returned _ { report.write returned _ }
   }
 
+  // Of those two codes, it's 1 just if nothing explains the difference.
+  claim if result <= 1 {
+    every report.write(_, _, _) returned found { (result == 1) == (found is :unexplained) }
+  }
+
   // Its total and its limit on pairs are those of the command line.
   claim before report.write(column, max_pairs, _) {
     any cli.read<Options>(_, _, _, _, _) returned asked {
       column.source.total == asked.total and max_pairs == asked.pairs
     }
-  }
-
-  // A finished report exits with 1 just if nothing explains the difference.
-  claim if result <= 1 {
-    every report.write(_, _, _) returned found { (result == 1) == (found is :unexplained) }
   }
 
   options = cli.read<Options>("slipped") catch e { return cli.report(e) }
