@@ -128,8 +128,40 @@ pub fn mistypings(right: Int, decimals: Int) -> List<(Text, Int)> {
 
 // Returns the names of the slips that turn the right amount into the typed one.
 pub fn slips_between(right: Int, typed: Int, decimals: Int) -> List<Text> {
+  names_giving(typed, mistypings(right, decimals))
+}
+
+// Returns every way to hit a wrong key or miss one, as the slip's name and the amount that results.
+pub fn missed_keys(right: Int, decimals: Int) -> List<(Text, Int)> {
+  digits = right.abs().zero_pad(decimals + 1)
+  var typings = List<(Text, Text)>()
+  for at in 0..digits.size {
+    for key in 0..=9 {
+      // A zero in front isn't printed, unless it's the only digit before the point.
+      if at == 0 and key == 0 and digits.size > decimals + 1 { continue }
+      typings.push(("wrong digit", "{digits[..at]}{key}{digits[at + 1..]}"))
+    }
+  }
+
+  for at in 0..digits.size {
+    without = digits[..at] + digits[at + 1..]
+    typings.push(("dropped digit", without))
+    if at >= digits.size - decimals { typings.push(("dropped digit", without + "0")) }
+  }
+
+  var results = List<(Text, Int)>()
+  for (name, typing) in typings {
+    size = number_of(typing) else continue
+    results.push((name, if right < 0 { -size } else { size }))
+  }
+
+  results.filter(((_, typed)) => typed != right)
+}
+
+// Returns the names of those ways to mistype an amount that result in the typed one.
+pub fn names_giving(typed: Int, ways: [(Text, Int)]) -> List<Text> {
   var names = List<Text>()
-  for (name, result) in mistypings(right, decimals) {
+  for (name, result) in ways {
     if result == typed { names.push_unique(name) }
   }
 

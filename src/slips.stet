@@ -1,4 +1,4 @@
-// The kinds of typing slip, and how to undo each of them.
+// The kinds of typing slip, and how to undo each of the basic ones.
 part proofs/slips, proofs/coverage
 
 import ./amounts { Amount, Change, Value }
@@ -6,16 +6,19 @@ import ./packed { DigitCount, Digits, PairPlace, Place, max_digits }
 import ./sieves { Sieve }
 import ./typing { is_short_slip, is_slip }
 
-pub table Kind  | label: Str {
-  swapped_pair  | "swapped pair"
-  shifted_point | "shifted point"
-  doubled_digit | "doubled digit"
-  reversed_sign | "reversed sign"
+// The basic kinds are always tried, and the others only in a wide search.
+pub table Kind  | label: Str      | is_basic: Bool {
+  swapped_pair  | "swapped pair"  | true
+  shifted_point | "shifted point" | true
+  doubled_digit | "doubled digit" | true
+  reversed_sign | "reversed sign" | true
+  wrong_digit   | "wrong digit"   | false
+  dropped_digit | "dropped digit" | false
 }
 
 // A set of kinds, with a bit for each.
 pub type Kinds { bits: u8 = 0 }
-  claim @bits < 16
+  claim @bits < 64
 
 pub Kinds is Equal
 
@@ -40,7 +43,9 @@ pub fn Kinds.is_empty(self) -> Bool {
     == not (@has(:swapped_pair)
       or @has(:shifted_point)
       or @has(:doubled_digit)
-      or @has(:reversed_sign))
+      or @has(:reversed_sign)
+      or @has(:wrong_digit)
+      or @has(:dropped_digit))
 
   @bits == 0
 }
@@ -59,11 +64,11 @@ type Query { typed: Amount, decimals: DigitCount, wanted: Int?, sieve: Sieve }
     none => @sieve == sieves.everything
   }
 
-// Returns the kinds of slip that would turn the right amount, however long, into the typed one.
+// Returns the basic slips that would turn the right amount, however long, into the typed one.
 pub fn kinds_between(right: i128, typed: Amount, decimals: DigitCount) -> Kinds {
   require right > i128.min_value()
   claim every kind: Kind {
-    result.has(kind) == is_slip(kind, right, typed.value(), decimals)
+    result.has(kind) == (kind.is_basic and is_slip(kind, right, typed.value(), decimals))
   }
 
   if Value.of(right) is some(short) { return kinds_for(typed, decimals, short - typed.value()) }

@@ -21,6 +21,11 @@ pub spec fn is_slip(kind: Kind, right: Int, typed: Int, decimals: Int) -> Bool {
       and ((any place: Int { place >= 0 and is_double_leftward(from, to, place) })
         or any place in 1..decimals { is_double_rightward(from, to, place) })
     :reversed_sign => typed == -right
+    :wrong_digit => (keeps_sign or typed == 0)
+      and any place: Int { place >= 0 and is_wrong_at(from, to, place, decimals) }
+    :dropped_digit => (keeps_sign or typed == 0)
+      and ((any place: Int { place >= 0 and is_drop_closing_from_left(from, to, place) })
+        or any place in 0..decimals { is_drop_closing_from_right(from, to, place) })
   }
 }
 
@@ -31,17 +36,20 @@ pub spec fn is_any_slip(right: Int, typed: Int, decimals: Int) -> Bool {
     or is_slip(:reversed_sign, right, typed, decimals)
 }
 
-// Whether it's a slip between two amounts of at most sixteen digits. Pairs are only made of these,
-// since there could otherwise be no end to them: 0.50 and -5.00 might both be short of any number
-// of zeros.
+// Whether it's a basic slip between two amounts of at most sixteen digits. Pairs keep to that
+// length, since there could otherwise be no end to them: 0.50 and -5.00 might both be short of any
+// number of zeros.
 pub spec fn is_short_slip(kind: Kind, right: Int, typed: Int, decimals: Int) -> Bool {
   opaque
 
   claim if result {
-    right != typed and right.abs() <= max_value and typed.abs() <= max_value
+    kind.is_basic and right != typed and right.abs() <= max_value and typed.abs() <= max_value
   }
 
-  right.abs() <= max_value and typed.abs() <= max_value and is_slip(kind, right, typed, decimals)
+  kind.is_basic
+    and right.abs() <= max_value
+    and typed.abs() <= max_value
+    and is_slip(kind, right, typed, decimals)
 }
 
 pub spec fn is_any_short_slip(right: Int, typed: Int, decimals: Int) -> Bool {
@@ -89,6 +97,30 @@ pub spec fn is_double_rightward(from: Int, to: Int, place: Int) -> Bool {
     at < 0 or digit_at(to, at) == digit_at(from, if at >= place { at } else { at + 1 })
   }
 }
+
+// Only the digit at this place may differ, and both numbers are printed with a digit there.
+pub spec fn is_wrong_at(from: Int, to: Int, place: Int, decimals: Int) -> Bool {
+  opaque
+  left_of(to, place) == left_of(from, place)
+    and right_of(to, place) == right_of(from, place)
+    and (place <= decimals or min(from, to) >= pow10(place))
+}
+
+// The digit at this place wasn't typed, and those on its left closed up.
+pub spec fn is_drop_closing_from_left(from: Int, to: Int, place: Int) -> Bool {
+  opaque
+  to == left_of(from, place) * pow10(place) + right_of(from, place)
+}
+
+// Those on its right closed up instead, which left a final zero.
+pub spec fn is_drop_closing_from_right(from: Int, to: Int, place: Int) -> Bool {
+  opaque
+  to == 10 * (left_of(from, place) * pow10(place) + right_of(from, place))
+}
+
+// The numbers that the digits on each side of a place spell: 12 and 4, for the 3 in 1234.
+spec fn left_of(number: Int, place: Int) -> Int { number / pow10(place) / 10 }
+spec fn right_of(number: Int, place: Int) -> Int { number % pow10(place) }
 
 // Places count from the right, starting at 0.
 pub spec fn digit_at(number: Int, place: Int) -> Int {
