@@ -1,4 +1,4 @@
-// slipped TOTAL [FILE] [--pairs N]
+// slipped TOTAL [FILE] [--pairs N] [--wide]
 must not panic
 
 import cli
@@ -12,12 +12,15 @@ claim never uses files except [files.read]
 
 // Finds the typing slips that would explain why a column of amounts misses its expected total.
 data Options {
-  total: Text,            // what the column should add up to
+  total: Text,  // what the column should add up to
   file: cli.FileOrDash?,  // the amounts, one on each line (default: standard input)
-  pairs: Size?,           // list only the first N pairs of slips, and not all of them
+  pairs: Size?,  // list only the first N pairs of slips, and not all of them
+  wide: Bool,  // also look for wrong digits, dropped digits, repeats and a missing amount
 }
 
-Options is cli.Cli { total as "TOTAL", file as "FILE", pairs as "--pairs N" }
+Options is cli.Cli {
+  total as "TOTAL", file as "FILE", pairs as "--pairs N", wide as "--wide"
+}
 
 fn read_column(options: Options) -> Column {
   claim if succeeds {
@@ -40,7 +43,7 @@ fn report_error(exit_code: u8, message: Str) -> u8 {
 fn main() -> u8 {
   // The report is on the column that was read, and an exit code of 0 or 1 means that it was
   // finished.
-  claim before report.write(column, _, _) {
+  claim before report.write(column, _, _, _) {
     last read_column returned read and identical(read, column)
   }
 
@@ -50,13 +53,13 @@ fn main() -> u8 {
 
   // Of those two codes, it's 1 just if nothing explains the difference.
   claim if result <= 1 {
-    every report.write(_, _, _) returned found { (result == 1) == (found is :unexplained) }
+    every report.write(_, _, _, _) returned found { (result == 1) == (found is :unexplained) }
   }
 
-  // Its total and its limit on pairs are those of the command line.
-  claim before report.write(column, max_pairs, _) {
+  // Its total and its options are those of the command line.
+  claim before report.write(column, is_wide, max_pairs, _) {
     any cli.read<Options>(_, _, _, _, _) returned asked {
-      column.source.total == asked.total and max_pairs == asked.pairs
+      column.source.total == asked.total and is_wide == asked.wide and max_pairs == asked.pairs
     }
   }
 
@@ -64,7 +67,9 @@ fn main() -> u8 {
   column = read_column(options) catch e { return report_error(2, "{e}") }
 
   var outcome = report.Outcome.unexplained
-  io.with_stdout(add => { outcome = report.write(column, options.pairs, add) }) catch e {
+  io.with_stdout(add => {
+    outcome = report.write(column, options.wide, options.pairs, add)
+  }) catch e {
     return report_error(101, "the output is incomplete: {e}")
   }
 

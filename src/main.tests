@@ -185,3 +185,84 @@ test "a reader that goes away ends the tool with 141" with scenarios {
     expect process.wait_for_exit(1m) == 141
   })
 }
+
+test "--wide finds wrong and dropped digits" with scenarios {
+  with_tool(() => {
+    expect run_command("37.52 --wide", input: "12.40\n25.18\n") == CommandResult {
+      stdout: """
+        The total of 2 amounts is 37.58, which is 0.06 more than the expected 37.52.
+
+        2 single slips would explain it:
+          line 1: 12.40 -> 12.34 (dropped digit)
+          line 2: 25.18 -> 25.12 (wrong digit)
+
+        Look also for a missing amount of -0.06.
+
+        No pair of slips would explain it.
+
+        """,
+    }
+  })
+}
+
+test "--wide finds a digit that was dropped after the point, and closed up from the left"
+    with scenarios {
+  with_tool(() => {
+    expect run_command("87.90 --wide", input: "1.24\n75.56\n") == CommandResult {
+      stdout: """
+        The total of 2 amounts is 76.80, which is 11.10 less than the expected 87.90.
+
+        1 single slip would explain it:
+          line 1: 1.24 -> 12.34 (dropped digit)
+
+        Look also for a missing amount of 11.10.
+
+        No pair of slips would explain it.
+
+        """,
+    }
+  })
+}
+
+test "an amount that a dropped digit explains isn't listed again with two slips" with scenarios {
+  with_tool(() => {
+    expect run_command("1,203.00 --wide", input: "123.00\n") == CommandResult {
+      stdout: """
+        The total of 1 amount is 123.00, which is 1,080.00 less than the expected 1,203.00.
+
+        1 single slip would explain it:
+          line 1: 123.00 -> 1,203.00 (dropped digit)
+
+        Look also for a missing amount of 1,080.00.
+
+        No pair of slips would explain it.
+
+        """,
+    }
+  })
+}
+
+test "a missing amount doesn't count as an explanation" with scenarios {
+  with_tool(() => {
+    expect run_command("123.94 --wide", input: "47.36\n12.51\n") == CommandResult {
+      exit_code: 1,
+      stdout: """
+        The total of 2 amounts is 59.87, which is 64.07 less than the expected 123.94.
+
+        No single slip would explain it.
+
+        Look also for a missing amount of 64.07.
+
+        No pair of slips would explain it.
+
+        """,
+    }
+  })
+}
+
+test "a right total gets only the summary with --wide too" with scenarios {
+  with_tool(() => {
+    expect run_command("0 --wide", input: "5\n5\n-5\n-5\n")
+      == CommandResult { stdout: "The total of 4 amounts is 0.00, as expected.\n" }
+  })
+}

@@ -41,24 +41,50 @@ pub fn text_of(amount: Int, decimals: Int) -> Text {
 }
 
 // Returns the lines that suggest a single slip. An amount's line is its position, from 1.
-pub fn single_lines(column: [Int], expected: Int, decimals: Int) -> List<Text> {
+pub fn single_lines(
+  column: [Int],
+  expected: Int,
+  decimals: Int,
+  is_wide: Bool = false,
+) -> List<Text> {
   shortfall = expected - column.sum()
-  var lines = List<Text>()
+  var lines = List<Text>(), later_lines = List<Text>()
   for row, typed in column {
-    if slips_between(typed + shortfall, typed, decimals).is_empty() { continue }
-    lines.push("  {fix_text(row, typed, typed + shortfall, decimals)}")
+    names = single_names(column, row, typed + shortfall, decimals, is_wide)
+    if names.is_empty() { continue }
+    line = "  {named_fix_text(row, typed, typed + shortfall, decimals, names)}"
+    if names.all(name => name is "wrong digit" | "dropped digit") {
+      later_lines.push(line)
+    } else {
+      lines.push(line)
+    }
   }
 
-  lines
+  lines + later_lines
+}
+
+fn single_names(column: [Int], row: Int, right: Int, decimals: Int, is_wide: Bool) -> List<Text> {
+  var names = slips_between(right, column[row], decimals)
+  if not is_wide { return names }
+  names.append(names_giving(column[row], missed_keys(right, decimals)))
+  names
 }
 
 // Returns the lines that suggest two slips in one amount.
-pub fn chain_lines(column: [Int], expected: Int, decimals: Int) -> List<Text> {
+pub fn chain_lines(
+  column: [Int],
+  expected: Int,
+  decimals: Int,
+  is_wide: Bool = false,
+) -> List<Text> {
   shortfall = expected - column.sum()
   var lines = List<Text>()
   for row, typed in column {
     right = typed + shortfall
-    if right == typed or not slips_between(right, typed, decimals).is_empty() { continue }
+    if right == typed or not single_names(column, row, right, decimals, is_wide).is_empty() {
+      continue
+    }
+
     if right.abs() >= 10.pow(16) { continue }
     halfways = mistypings(right, decimals)
       .map(((_, halfway)) => halfway)
@@ -93,8 +119,12 @@ pub fn pair_lines(column: [Int], expected: Int, decimals: Int) -> List<Text> {
 }
 
 fn fix_text(row: Int, typed: Int, right: Int, decimals: Int) -> Text {
-  names = slips_between(right, typed, decimals).join(" or ")
-  "line {row + 1}: {text_of(typed, decimals)} -> {text_of(right, decimals)} ({names})"
+  named_fix_text(row, typed, right, decimals, slips_between(right, typed, decimals))
+}
+
+fn named_fix_text(row: Int, typed: Int, right: Int, decimals: Int, names: [Text]) -> Text {
+  kinds = names.join(" or ")
+  "line {row + 1}: {text_of(typed, decimals)} -> {text_of(right, decimals)} ({kinds})"
 }
 
 // Returns every way to mistype the right amount, as the slip's name and the amount that results.

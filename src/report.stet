@@ -6,63 +6,62 @@ import ./notation
 import ./pairs { Pairs }
 import ./search { Chain, Fix, Single }
 import ./slips { Kind, Kinds }
-import ./typing
 
 pub type Outcome = balanced | explained | unexplained
 
-// Lists every single slip, and then every pair, or only the first max_pairs of them.
-pub fn write(column: Column, max_pairs: Size?, add: fn([u8]) fails io.Error) -> Outcome {
-  claim before single_line(_, _) { chain_line never called and pair_line never called }
+// Lists every single slip, and then every pair, or only the first max_pairs of them. A wide search
+// tries every kind of slip, and not just the basic ones.
+pub fn write(
+  column: Column,
+  is_wide: Bool,
+  max_pairs: Size?,
+  add: fn([u8]) fails io.Error,
+) -> Outcome {
+  claim before single_line(_, _, _) { chain_line never called and pair_line never called }
 
   // Every single slip that fits is printed, and a pair isn't until they all have been.
-  claim if succeeds { has_printed_singles(column) }
-  claim before write_pairs(_, _, _) { has_printed_singles(column) }
+  claim if succeeds { has_printed_singles(column, is_wide) }
+  claim before write_pairs(_, _, _, _) { has_printed_singles(column, is_wide) }
 
   // So is every pair, unless the list is cut short.
   claim if succeeds and max_pairs is none {
-    has_printed_chains(column) and has_printed_pairs(column)
+    has_printed_chains(column, is_wide) and has_printed_pairs(column)
   }
 
   claim (succeeds and result is :balanced) == (succeeds and column.total == column.expected)
   claim if succeeds {
-    (result is :explained) == (has_single(column) or has_pair(column))
+    (result is :explained) == (has_single(column, is_wide) or has_pair(column, is_wide))
   }
 
   print(summary(column), add)
   if column.shortfall() == 0 { return :balanced }
 
-  single_count = write_singles(column, add)
-  pair_count = write_pairs(column, max_pairs, add)
+  single_count = write_singles(column, is_wide, add)
+  if is_wide { print(missing_amount_hint(column), add) }
+  pair_count = write_pairs(column, is_wide, max_pairs, add)
   if single_count > 0 or pair_count > 0 { :explained } else { :unexplained }
 }
 
-spec fn has_single(column: Column) -> Bool {
+spec fn has_single(column: Column, is_wide: Bool) -> Bool {
   any row in 0..column.entries.size {
-    any right: i128 {
-      typing.is_any_slip(right, search.value_at(column, row), column.decimals)
-        and search.balances_with(column, row, right)
-    }
+    any right: i128 { search.fits_as_single(column, is_wide, row, right) }
   }
 }
 
-spec fn has_pair(column: Column) -> Bool {
+spec fn has_pair(column: Column, is_wide: Bool) -> Bool {
   (any first: Fix {
     any second: Fix { pairs.fits(column, first, second) }
   })
     or any row in 0..column.entries.size {
-      any right: Int {
-        typing.needs_two_slips(right, search.value_at(column, row), column.decimals)
-          and search.balances_with(column, row, right)
-      }
+      any right: Int { search.fits_as_chain(column, is_wide, row, right) }
     }
 }
 
-spec fn has_printed_singles(column: Column) -> Bool {
+spec fn has_printed_singles(column: Column, is_wide: Bool) -> Bool {
   every row in 0..column.entries.size {
     every right: i128 {
-      if typing.is_any_slip(right, search.value_at(column, row), column.decimals)
-          and search.balances_with(column, row, right) {
-        any single_line(_, single) returned line {
+      if search.fits_as_single(column, is_wide, row, right) {
+        any single_line(_, _, single) returned line {
           single.row == row and single.right == right and print(line, _) returned _
         }
       }
@@ -70,11 +69,10 @@ spec fn has_printed_singles(column: Column) -> Bool {
   }
 }
 
-spec fn has_printed_chains(column: Column) -> Bool {
+spec fn has_printed_chains(column: Column, is_wide: Bool) -> Bool {
   every row in 0..column.entries.size {
     every right: Int {
-      if typing.needs_two_slips(right, search.value_at(column, row), column.decimals)
-          and search.balances_with(column, row, right) {
+      if search.fits_as_chain(column, is_wide, row, right) {
         any chain_line(_, chain) returned line {
           chain.first.row == row and print(line, _) returned _
         }
@@ -101,44 +99,49 @@ spec fn has_printed_pair(first: Fix, second: Fix) -> Bool {
 fn print(text: Str, add: fn([u8]) fails io.Error) { add(text) }
 
 // Returns how many there are.
-fn write_singles(column: Column, add: fn([u8]) fails io.Error) -> Int {
+fn write_singles(column: Column, is_wide: Bool, add: fn([u8]) fails io.Error) -> Int {
   claim if succeeds {
-    has_printed_singles(column) and (result > 0) == has_single(column)
+    has_printed_singles(column, is_wide) and (result > 0) == has_single(column, is_wide)
   }
 
-  singles = search.singles(column)
+  singles = search.singles(column, is_wide)
   print(heading(singles.size, "single slip", "single slips"), add)
   for done, single in singles {
     invariant every at in 0..done {
-      any single_line(_, listed) returned line {
+      any single_line(_, _, listed) returned line {
         listed == singles[at] and print(line, _) returned _
       }
     }
 
-    print(single_line(column, single), add)
+    print(single_line(column, is_wide, single), add)
   }
 
   singles.size
 }
 
 // Returns how many there are, including any that aren't listed.
-fn write_pairs(column: Column, max_pairs: Size?, add: fn([u8]) fails io.Error) -> i128 {
+fn write_pairs(
+  column: Column,
+  is_wide: Bool,
+  max_pairs: Size?,
+  add: fn([u8]) fails io.Error,
+) -> i128 {
   claim if succeeds and max_pairs is none {
-    has_printed_chains(column) and has_printed_pairs(column)
+    has_printed_chains(column, is_wide) and has_printed_pairs(column)
   }
 
-  claim if succeeds { (result > 0) == has_pair(column) }
+  claim if succeeds { (result > 0) == has_pair(column, is_wide) }
 
-  chains = search.chains(column)
+  chains = search.chains(column, is_wide)
   found = pairs.find(column)
   count = chains.size + found.count()
-  prove if chains.size > 0 { has_pair(column) } by {
+  prove if chains.size > 0 { has_pair(column, is_wide) } by {
     chain = chains[0]
     right = search.value_at(column, chain.first.row) + chain.first.change + chain.second.change
     prove search.balances_with(column, chain.first.row, right)
   }
 
-  prove if found.matches.size > 0 { has_pair(column) } by {
+  prove if found.matches.size > 0 { has_pair(column, is_wide) } by {
     range = found.matches[0]
     prove pairs.fits(column, found.fixes[range.first], found.fixes[range.start])
   }
@@ -206,8 +209,8 @@ fn heading(count: i128, singular: Str, plural: Str) -> Text {
   "\n{count.text().with_commas()} {noun} would explain it:\n"
 }
 
-fn single_line(column: Column, single: Single) -> Text {
-  proved require single.explains(column)
+fn single_line(column: Column, is_wide: Bool, single: Single) -> Text {
+  proved require single.explains(column, is_wide)
   claim result == "  {correction(column, single.row, single.right, single.kinds)}\n"
 
   "  {correction(column, single.row, single.right, single.kinds)}\n"
@@ -266,6 +269,10 @@ fn summary(column: Column) -> Text {
   direction = if shortfall > 0 { "less" } else { "more" }
   expected = money(column, column.expected)
   "{opening}, which is {money(column, shortfall.abs())} {direction} than the expected {expected}.\n"
+}
+
+fn missing_amount_hint(column: Column) -> Text {
+  "\nLook also for a missing amount of {money(column, column.shortfall())}.\n"
 }
 
 fn money(column: Column, value: i128) -> Text {

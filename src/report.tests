@@ -12,19 +12,30 @@ fn report_lines(
   expected: Int,
   decimals: Int,
   max_pairs: Size? = none,
+  is_wide: Bool = false,
 ) -> List<Text> {
   var output = List<u8>()
-  _ = write(column_of(values, expected, decimals), max_pairs, bytes => output.extend(bytes))
+  _ = write(
+    column_of(values, expected, decimals),
+    is_wide,
+    max_pairs,
+    bytes => output.extend(bytes),
+  )
   output.utf8_lossy().lines().map(line => copy line)
 }
 
-fn suggestions(values: [Int], expected: Int, decimals: Int) -> List<Text> {
-  report_lines(values, expected, decimals).filter(line => line.starts_with("  "))
+fn suggestions(values: [Int], expected: Int, decimals: Int, is_wide: Bool = false) -> List<Text> {
+  report_lines(values, expected, decimals, none, is_wide).filter(line => line.starts_with("  "))
 }
 
-fn model_suggestions(values: [Int], expected: Int, decimals: Int) -> List<Text> {
-  model.single_lines(values, expected, decimals)
-    + model.chain_lines(values, expected, decimals)
+fn model_suggestions(
+  values: [Int],
+  expected: Int,
+  decimals: Int,
+  is_wide: Bool = false,
+) -> List<Text> {
+  model.single_lines(values, expected, decimals, is_wide)
+    + model.chain_lines(values, expected, decimals, is_wide)
     + model.pair_lines(values, expected, decimals)
 }
 
@@ -195,6 +206,8 @@ test "each set of kinds is named in full, and in order" {
     (:shifted_point, "shifted point"),
     (:doubled_digit, "doubled digit"),
     (:reversed_sign, "reversed sign"),
+    (:wrong_digit, "wrong digit"),
+    (:dropped_digit, "dropped digit"),
   ] {
     if each(false, true) { continue }
     kinds = kinds.adding(kind)
@@ -217,7 +230,8 @@ test "the summary, the counts and the outcome agree with the model" (
   if expected.abs() >= 10.pow(16) { return }  // Such a total is refused.
 
   var output = ""
-  outcome = write(column_of(typed, expected, decimals), 0, bytes => output.add(bytes.utf8_lossy()))
+  outcome =
+    write(column_of(typed, expected, decimals), false, 0, bytes => output.add(bytes.utf8_lossy()))
 
   opening =
     "The total of {typed.size.with_noun("amount")} is {model.text_of(typed.sum(), decimals)}"
@@ -237,4 +251,60 @@ test "the summary, the counts and the outcome agree with the model" (
   expect output.contains("\n{if single_count == 0 { "No" } else { "{single_count}" }} single slip")
   expect output.contains("\n{if pair_count == 0 { "No" } else { pair_count.with_commas() }} pair")
   expect outcome == if single_count + pair_count == 0 { Outcome.unexplained } else { :explained }
+}
+
+type WidePlant = basic(Plant) | missed_key(Plant)
+type WidePlants = List<WidePlant> where 1 <= it.size <= 2
+
+fn mistyped_widely(right: [Int], plants: WidePlants, decimals: Int) -> List<Int> {
+  var typed = copy right
+  for wide in plants {
+    match wide {
+      :basic(plant) => mistype(edit typed, plant, decimals)
+      :missed_key(plant) => {
+        row = Int(plant.row) % typed.size
+        ways = model.missed_keys(typed[row], decimals)
+        typed[row] = ways[Int(plant.way) % ways.size].1
+      }
+    }
+  }
+
+  typed
+}
+
+// Returns each line that a suggestion changes, and the amount that it ends up with.
+fn corrections_in(suggestion: Str) -> List<Text> {
+  suggestion.split_text(" and ")
+    .map(fix => "{fix.cut(':').0}:{(fix.cut_last('>').1 else "").cut('(').0}")
+}
+
+// A wide search gets just the model's suggestions, and has every correction of a basic one.
+fn expect_wide_suggestions(typed: [Int], expected: Int, decimals: Int) {
+  found = suggestions(typed, expected, decimals, is_wide: true)
+  expect found == model_suggestions(typed, expected, decimals, is_wide: true)
+
+  corrections = found.map(line => corrections_in(line))
+  for line in suggestions(typed, expected, decimals) {
+    expect corrections.has(corrections_in(line))
+  }
+}
+
+test "a wide search for planted slips" (samples: Samples, plants: WidePlants, decimals: Decimals) {
+  right = samples.map(sample => sample.value(max_size: 15))
+  expect_wide_suggestions(mistyped_widely(right, plants, decimals), right.sum(), decimals)
+}
+
+test "a wide search among any digits and decimal places" (
+  samples: WideSamples,
+  plants: WidePlants,
+  decimals: AnyDecimals,
+) {
+  right = samples.map(sample => sample.value(max_size: 15))
+  expect_wide_suggestions(mistyped_widely(right, plants, decimals), right.sum(), decimals)
+}
+
+test "a dropped digit is found though its correction is larger than 64 bits" {
+  typed: List<Int> = [5_25] + List.filled(2000, -5_000_000_000_000_000)
+  expect suggestions(typed, 5_25, 2, is_wide: true)
+    == ["  line 1: 5.25 -> 100,000,000,000,000,005.25 (dropped digit)"]
 }

@@ -3,9 +3,10 @@ part proofs/search
 
 import ./amounts { Amount, Change }
 import ./columns { Column }
+import ./misses
 import ./packed { DigitCount, max_value }
 import ./slips { Kind, Kinds }
-import ./typing { is_any_slip, is_any_short_slip, is_short_slip, is_slip, needs_two_slips }
+import ./typing { is_basic_slip, is_any_short_slip, is_short_slip, is_slip, needs_two_slips }
 
 // The most that two short slips can change is the signs of two of the largest amounts.
 pub type Shortfall = Int where -4 * max_value <= it <= 4 * max_value
@@ -21,13 +22,27 @@ pub data Fix { row: Size, change: Change, kinds: Kinds }
 // Two corrections to one amount. The second applies to the result of the first.
 pub data Chain { first: Fix, second: Fix }
 
+// Whether this amount in the row would make the total right, by undoing one slip.
+pub spec fn fits_as_single(column: Column, is_wide: Bool, row: Int, right: Int) -> Bool {
+  balances_with(column, row, right)
+    and (is_basic_slip(right, value_at(column, row), column.decimals)
+      or (is_wide and typing.is_missed_key(right, value_at(column, row), column.decimals)))
+}
+
+// Whether it would by undoing two, and not by one.
+pub spec fn fits_as_chain(column: Column, is_wide: Bool, row: Int, right: Int) -> Bool {
+  balances_with(column, row, right)
+    and needs_two_slips(right, value_at(column, row), column.decimals)
+    and not fits_as_single(column, is_wide, row, right)
+}
+
 // Whether it makes the total right by undoing a slip, and names just the kinds that it could be.
-pub spec fn Single.explains(self, column: Column) -> Bool {
-  balances_with(column, @row, @right)
-    and is_any_slip(@right, value_at(column, @row), column.decimals)
-    and every kind: Kind {
-      @kinds.has(kind) == is_slip(kind, @right, value_at(column, @row), column.decimals)
-    }
+pub spec fn Single.explains(self, column: Column, is_wide: Bool) -> Bool {
+  fits_as_single(column, is_wide, @row, @right) and every kind: Kind {
+    @kinds.has(kind)
+      == ((is_wide or kind.is_basic)
+        and is_slip(kind, @right, value_at(column, @row), column.decimals))
+  }
 }
 
 // Whether the column adds up to the expected total once both of these fixes are made.
@@ -90,49 +105,72 @@ spec fn corrected(values: [Int], fix: Fix) -> [Int] {
   values.with_item_at(fix.row, values[fix.row] + fix.change)
 }
 
-// Returns each correction that would make the total right by itself, in the column's order.
-pub fn singles(column: Column) -> List<Single> {
-  claim every single in result { single.explains(column) }
+// Returns each correction that would make the total right by itself. Those that only a missed key
+// explains come last, since they fit many lines by chance. Each group is in the column's order.
+pub fn singles(column: Column, is_wide: Bool) -> List<Single> {
+  claim every single in result { single.explains(column, is_wide) }
 
   // No single slip that fits is left out, however long its correction is.
   claim every row in 0..column.entries.size {
     every right: i128 {
-      if is_any_slip(right, value_at(column, row), column.decimals)
-          and balances_with(column, row, right) {
+      if fits_as_single(column, is_wide, row, right) {
         any single in result { single.row == row and single.right == right }
       }
     }
   }
 
-  claim every at in 1..result.size { result[at - 1].row < result[at].row }
+  claim every at in 1..result.size { result[at - 1].ranks_above(result[at]) }
 
   proof one_amount_balances(column)
-  var found = List<Single>()
+  var found = List<Single>(), missed_keys = List<Single>()
   for row, entry in column.entries {
     right = entry.amount.value() + column.shortfall()
-    kinds = slips.kinds_between(right, entry.amount, column.decimals)
-    if not kinds.is_empty() { found.push(Single { row, right, kinds }) }
+    kinds = typing_kinds(right, entry.amount, column.decimals, is_wide)
+    if kinds.is_empty() { continue }
+    single = Single { row, right, kinds }
+    if kinds.has_only_missed_keys() { missed_keys.push(single) } else { found.push(single) }
   }
 
+  found.append(missed_keys)
   found
 }
 
+spec fn Single.ranks_above(self, other: Single) -> Bool {
+  is_last = other.kinds.has_only_missed_keys()
+  if @kinds.has_only_missed_keys() == is_last { @row < other.row } else { is_last }
+}
+
+// Returns the kinds of slip that the search tries, and that turn the right amount into the typed
+// one.
+fn typing_kinds(right: i128, typed: Amount, decimals: DigitCount, is_wide: Bool) -> Kinds {
+  require right > i128.min_value()
+  claim every kind: Kind {
+    result.has(kind)
+      == ((is_wide or kind.is_basic) and is_slip(kind, right, typed.value(), decimals))
+  }
+
+  var kinds = slips.kinds_between(right, typed, decimals)
+  if not is_wide { return kinds }
+  value = typed.value()
+  if misses.is_wrong_digit(right, value, decimals) { kinds = kinds.adding(:wrong_digit) }
+  if misses.is_dropped_digit(right, value, decimals) { kinds = kinds.adding(:dropped_digit) }
+  kinds
+}
+
 // Returns a chain for each amount that two slips would put right, and one wouldn't.
-pub fn chains(column: Column) -> List<Chain> {
+pub fn chains(column: Column, is_wide: Bool) -> List<Chain> {
   claim every chain in result {
     is_real_chain(column, chain) and both_balance(column, chain.first, chain.second)
   }
 
   claim every chain in result {
-    typed = value_at(column, chain.first.row)
-    right = typed + chain.first.change + chain.second.change
-    needs_two_slips(right, typed, column.decimals) and balances_with(column, chain.first.row, right)
+    right = value_at(column, chain.first.row) + chain.first.change + chain.second.change
+    fits_as_chain(column, is_wide, chain.first.row, right)
   }
 
   claim every row in 0..column.entries.size {
     every right: Int {
-      if needs_two_slips(right, value_at(column, row), column.decimals)
-          and balances_with(column, row, right) {
+      if fits_as_chain(column, is_wide, row, right) {
         any chain in result { chain.first.row == row }
       }
     }
@@ -142,7 +180,8 @@ pub fn chains(column: Column) -> List<Chain> {
   change = reachable_shortfall(column) else return []
   var found = List<Chain>()
   for row, entry in column.entries {
-    if not slips.kinds_for(entry.amount, column.decimals, change).is_empty() { continue }
+    right = entry.amount.value() + change
+    if not typing_kinds(right, entry.amount, column.decimals, is_wide).is_empty() { continue }
     if find_chain(row, entry.amount, column.decimals, change) is some(chain) { found.push(chain) }
   }
 

@@ -50,6 +50,12 @@ pub fn Kinds.is_empty(self) -> Bool {
   @bits == 0
 }
 
+pub fn Kinds.has_only_missed_keys(self) -> Bool {
+  claim result == every kind: Kind { not @has(kind) or kind is :wrong_digit | :dropped_digit }
+
+  @bits & ~(Kinds.of(:wrong_digit).bits | Kinds.of(:dropped_digit).bits) == 0
+}
+
 // An amount that one slip of this kind would have turned into the typed one.
 pub data Correction { kind: Kind, right: Amount }
 

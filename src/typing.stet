@@ -29,11 +29,15 @@ pub spec fn is_slip(kind: Kind, right: Int, typed: Int, decimals: Int) -> Bool {
   }
 }
 
-pub spec fn is_any_slip(right: Int, typed: Int, decimals: Int) -> Bool {
+pub spec fn is_basic_slip(right: Int, typed: Int, decimals: Int) -> Bool {
   is_slip(:swapped_pair, right, typed, decimals)
     or is_slip(:shifted_point, right, typed, decimals)
     or is_slip(:doubled_digit, right, typed, decimals)
     or is_slip(:reversed_sign, right, typed, decimals)
+}
+
+pub spec fn is_missed_key(right: Int, typed: Int, decimals: Int) -> Bool {
+  is_slip(:wrong_digit, right, typed, decimals) or is_slip(:dropped_digit, right, typed, decimals)
 }
 
 // Whether it's a basic slip between two amounts of at most sixteen digits. Pairs keep to that

@@ -43,5 +43,6 @@ fi
 
 expect_exit 0 "$PROGRAM" --help
 expect_text out usage
+expect_text out --wide
 
 cmp receipts original
