@@ -266,3 +266,53 @@ test "a right total gets only the summary with --wide too" with scenarios {
       == CommandResult { stdout: "The total of 4 amounts is 0.00, as expected.\n" }
   })
 }
+
+test "--wide finds a repeat, however it's written" with scenarios {
+  with_tool(() => {
+    expect run_command("91.03 --wide", input: "47.36\n12.50\n\n31.17\n+47.36\n") == CommandResult {
+      stdout: """
+        The total of 4 amounts is 138.39, which is 47.36 more than the expected 91.03.
+
+        1 single slip would explain it:
+          line 5: 47.36 -> 0.00 (repeat of line 1)
+
+        Look also for a missing amount of -47.36.
+
+        No pair of slips would explain it.
+
+        """,
+    }
+  })
+}
+
+test "slips that only a wrong or dropped digit explains come after the others" with scenarios {
+  with_tool(() => {
+    expect run_command("44.49 --wide", input: "37.12\n5\n7.37\n5.00\n-5.00\n") == CommandResult {
+      stdout: """
+        The total of 5 amounts is 49.49, which is 5.00 more than the expected 44.49.
+
+        4 single slips would explain it:
+          line 4: 5.00 -> 0.00 (wrong digit or repeat of line 2)
+          line 1: 37.12 -> 32.12 (wrong digit)
+          line 2: 5.00 -> 0.00 (wrong digit)
+          line 3: 7.37 -> 2.37 (wrong digit)
+
+        Look also for a missing amount of -5.00.
+
+        No pair of slips would explain it.
+
+        """,
+    }
+  })
+}
+
+test "a repeat names the line of the first copy, counting blank lines" with scenarios {
+  with_tool(() => {
+    expect run_command("-16.20 --wide", input: "\n(8.10)\n\n-8.1\n-8.10\n").stdout.lines()[2..5]
+      == [
+        "2 single slips would explain it:",
+        "  line 4: -8.10 -> 0.00 (repeat of line 2)",
+        "  line 5: -8.10 -> 0.00 (repeat of line 2)",
+      ]
+  })
+}

@@ -67,7 +67,19 @@ fn single_names(column: [Int], row: Int, right: Int, decimals: Int, is_wide: Boo
   var names = slips_between(right, column[row], decimals)
   if not is_wide { return names }
   names.append(names_giving(column[row], missed_keys(right, decimals)))
+  if right == 0 { names.append(repeat_names(column, row, [row])) }
   names
+}
+
+// Names the row as a repeat, if it can be one in a suggestion that changes these rows.
+fn repeat_names(column: [Int], row: Int, changed: [Int]) -> List<Text> {
+  for earlier in 0..row {
+    if column[row] != 0 and column[earlier] == column[row] and not changed.has(earlier) {
+      return ["repeat of line {earlier + 1}"]
+    }
+  }
+
+  []
 }
 
 // Returns the lines that suggest two slips in one amount.

@@ -211,9 +211,10 @@ fn heading(count: i128, singular: Str, plural: Str) -> Text {
 
 fn single_line(column: Column, is_wide: Bool, single: Single) -> Text {
   proved require single.explains(column, is_wide)
-  claim result == "  {correction(column, single.row, single.right, single.kinds)}\n"
+  claim result
+    == "  {correction(column, single.row, single.right, single.kinds, single.original)}\n"
 
-  "  {correction(column, single.row, single.right, single.kinds)}\n"
+  "  {correction(column, single.row, single.right, single.kinds, single.original)}\n"
 }
 
 fn chain_line(column: Column, chain: Chain) -> Text {
@@ -240,20 +241,32 @@ fn pair_line(column: Column, first: Fix, second: Fix) -> Text {
 fn describe(column: Column, fix: Fix) -> Text {
   require fix.row < column.entries.size
   claim result
-    == correction(column, fix.row, search.value_at(column, fix.row) + fix.change, fix.kinds)
+    == correction(column, fix.row, search.value_at(column, fix.row) + fix.change, fix.kinds, none)
 
-  correction(column, fix.row, column.entries[fix.row].amount.value() + fix.change, fix.kinds)
+  correction(column, fix.row, column.entries[fix.row].amount.value() + fix.change, fix.kinds, none)
 }
 
-fn correction(column: Column, row: Size, right: i128, kinds: Kinds) -> Text {
-  require row < column.entries.size, right > i128.min_value()
+fn correction(column: Column, row: Size, right: i128, kinds: Kinds, original: Size?) -> Text {
+  require row < column.entries.size, right > i128.min_value(), (original else row) <= row
   spec line = column.entries[row].line
   spec from = search.value_at(column, row)
-  claim result == "line {line}: {money(column, from)} -> {money(column, right)} ({names(kinds)})"
+  claim result
+    == "line {line}: {money(column, from)} -> {money(column, right)} ({reason(column, kinds, original)})"
 
   entry = column.entries[row]
   typed = money(column, entry.amount.value())
-  "line {entry.line}: {typed} -> {money(column, right)} ({names(kinds)})"
+  "line {entry.line}: {typed} -> {money(column, right)} ({reason(column, kinds, original)})"
+}
+
+// A repeat is the last kind to be named, so its original's line follows the names.
+fn reason(column: Column, kinds: Kinds, original: Size?) -> Text {
+  require original is not some(row) or row < column.entries.size
+  claim if original is some(row) {
+    result == "{names(kinds)} of line {column.entries[row].line}"
+  }
+
+  row = original else return names(kinds)
+  "{names(kinds)} of line {column.entries[row].line}"
 }
 
 fn names(kinds: Kinds) -> Text {

@@ -208,6 +208,7 @@ test "each set of kinds is named in full, and in order" {
     (:reversed_sign, "reversed sign"),
     (:wrong_digit, "wrong digit"),
     (:dropped_digit, "dropped digit"),
+    (:repeat, "repeat"),
   ] {
     if each(false, true) { continue }
     kinds = kinds.adding(kind)
@@ -253,7 +254,7 @@ test "the summary, the counts and the outcome agree with the model" (
   expect outcome == if single_count + pair_count == 0 { Outcome.unexplained } else { :explained }
 }
 
-type WidePlant = basic(Plant) | missed_key(Plant)
+type WidePlant = basic(Plant) | missed_key(Plant) | repeat(Plant)
 type WidePlants = List<WidePlant> where 1 <= it.size <= 2
 
 fn mistyped_widely(right: [Int], plants: WidePlants, decimals: Int) -> List<Int> {
@@ -266,6 +267,8 @@ fn mistyped_widely(right: [Int], plants: WidePlants, decimals: Int) -> List<Int>
         ways = model.missed_keys(typed[row], decimals)
         typed[row] = ways[Int(plant.way) % ways.size].1
       }
+      :repeat(plant) =>
+        typed.insert(Int(plant.way) % (typed.size + 1), typed[Int(plant.row) % typed.size])
     }
   }
 

@@ -5,6 +5,7 @@ import ./amounts { Amount, Change }
 import ./columns { Column }
 import ./misses
 import ./packed { DigitCount, max_value }
+import ./repeats
 import ./slips { Kind, Kinds }
 import ./typing { is_basic_slip, is_any_short_slip, is_short_slip, is_slip, needs_two_slips }
 
@@ -12,8 +13,9 @@ import ./typing { is_basic_slip, is_any_short_slip, is_short_slip, is_slip, need
 pub type Shortfall = Int where -4 * max_value <= it <= 4 * max_value
 
 // The amount that should have been at `row`, which is an index into the column's entries, and every
-// kind of slip that would explain it. It may have any number of digits.
-pub data Single { row: Size, right: i128, kinds: Kinds }
+// kind of slip that would explain it. It may have any number of digits. If it may be a repeat,
+// `original` is the row that it repeats.
+pub data Single { row: Size, right: i128, kinds: Kinds, original: Size? }
 
 // One correction of a pair adds `change` to the amount at `row`, and leaves it short enough to
 // pack. `kinds` has every kind of slip that it would undo.
@@ -26,7 +28,8 @@ pub data Chain { first: Fix, second: Fix }
 pub spec fn fits_as_single(column: Column, is_wide: Bool, row: Int, right: Int) -> Bool {
   balances_with(column, row, right)
     and (is_basic_slip(right, value_at(column, row), column.decimals)
-      or (is_wide and typing.is_missed_key(right, value_at(column, row), column.decimals)))
+      or (is_wide and typing.is_missed_key(right, value_at(column, row), column.decimals))
+      or (is_wide and right == 0 and repeats.is_repeat(column, row, row)))
 }
 
 // Whether it would by undoing two, and not by one.
@@ -38,10 +41,29 @@ pub spec fn fits_as_chain(column: Column, is_wide: Bool, row: Int, right: Int) -
 
 // Whether it makes the total right by undoing a slip, and names just the kinds that it could be.
 pub spec fn Single.explains(self, column: Column, is_wide: Bool) -> Bool {
-  fits_as_single(column, is_wide, @row, @right) and every kind: Kind {
-    @kinds.has(kind)
-      == ((is_wide or kind.is_basic)
-        and is_slip(kind, @right, value_at(column, @row), column.decimals))
+  fits_as_single(column, is_wide, @row, @right)
+    and names_original(column, @row, @row, @kinds, @original)
+    and @kinds.has(:repeat) == (is_wide and @right == 0 and repeats.is_repeat(column, @row, @row))
+    and every kind: Kind {
+      is_tried = is_wide or kind.is_basic
+      kind is :repeat
+        or @kinds.has(kind)
+          == (is_tried and is_slip(kind, @right, value_at(column, @row), column.decimals))
+    }
+}
+
+// Whether a repeat names the first earlier copy that its suggestion leaves alone. Other corrections
+// name none.
+pub spec fn names_original(
+  column: Column,
+  row: Int,
+  changed: Int,
+  kinds: Kinds,
+  original: Size?,
+) -> Bool {
+  match original {
+    some(earlier) => kinds.has(:repeat) and repeats.is_original(column, row, changed, earlier)
+    none => not kinds.has(:repeat)
   }
 }
 
@@ -122,12 +144,15 @@ pub fn singles(column: Column, is_wide: Bool) -> List<Single> {
   claim every at in 1..result.size { result[at - 1].ranks_above(result[at]) }
 
   proof one_amount_balances(column)
+  copies = if is_wide { repeats.find(column) } else { [] }
   var found = List<Single>(), missed_keys = List<Single>()
   for row, entry in column.entries {
     right = entry.amount.value() + column.shortfall()
-    kinds = typing_kinds(right, entry.amount, column.decimals, is_wide)
+    var kinds = typing_kinds(right, entry.amount, column.decimals, is_wide)
+    original = if is_wide and right == 0 { copies[row].original(row) } else { none }
+    if original is not none { kinds = kinds.adding(:repeat) }
     if kinds.is_empty() { continue }
-    single = Single { row, right, kinds }
+    single = Single { row, right, kinds, original }
     if kinds.has_only_missed_keys() { missed_keys.push(single) } else { found.push(single) }
   }
 

@@ -14,11 +14,12 @@ pub table Kind  | label: Str      | is_basic: Bool {
   reversed_sign | "reversed sign" | true
   wrong_digit   | "wrong digit"   | false
   dropped_digit | "dropped digit" | false
+  repeat        | "repeat"        | false
 }
 
 // A set of kinds, with a bit for each.
 pub type Kinds { bits: u8 = 0 }
-  claim @bits < 64
+  claim @bits < 128
 
 pub Kinds is Equal
 
@@ -45,7 +46,8 @@ pub fn Kinds.is_empty(self) -> Bool {
       or @has(:doubled_digit)
       or @has(:reversed_sign)
       or @has(:wrong_digit)
-      or @has(:dropped_digit))
+      or @has(:dropped_digit)
+      or @has(:repeat))
 
   @bits == 0
 }

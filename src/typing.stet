@@ -26,6 +26,7 @@ pub spec fn is_slip(kind: Kind, right: Int, typed: Int, decimals: Int) -> Bool {
     :dropped_digit => (keeps_sign or typed == 0)
       and ((any place: Int { place >= 0 and is_drop_closing_from_left(from, to, place) })
         or any place in 0..decimals { is_drop_closing_from_right(from, to, place) })
+    :repeat => false  // It takes another line to make a repeat, so repeats.stet defines it.
   }
 }
 
