@@ -316,3 +316,44 @@ test "a repeat names the line of the first copy, counting blank lines" with scen
       ]
   })
 }
+
+test "a repeat in a pair names the first copy that the pair leaves alone" with scenarios {
+  with_tool(() => {
+    expect run_command("99.40 --wide --pairs 2", input: "54.20\n54.20\n54.20\n") == CommandResult {
+      stdout: """
+        The total of 3 amounts is 162.60, which is 63.20 more than the expected 99.40.
+
+        No single slip would explain it.
+
+        Look also for a missing amount of -63.20.
+
+        3 pairs of slips would explain it:
+          line 1: 54.20 -> 45.20 (swapped pair) and line 3: 54.20 -> 0.00 (repeat of line 2)
+          line 2: 54.20 -> 0.00 (repeat of line 1) and line 3: 54.20 -> 45.20 (swapped pair)
+          (1 not listed)
+
+        """,
+    }
+  })
+}
+
+test "two repeats make a pair" with scenarios {
+  with_tool(() => {
+    expect run_command("18.37 --wide", input: "18.37\n18.37\n18.37\n") == CommandResult {
+      stdout: """
+        The total of 3 amounts is 55.11, which is 36.74 more than the expected 18.37.
+
+        3 single slips would explain it:
+          line 1: 18.37 -> -18.37 (reversed sign)
+          line 2: 18.37 -> -18.37 (reversed sign)
+          line 3: 18.37 -> -18.37 (reversed sign)
+
+        Look also for a missing amount of -36.74.
+
+        1 pair of slips would explain it:
+          line 2: 18.37 -> 0.00 (repeat of line 1) and line 3: 18.37 -> 0.00 (repeat of line 1)
+
+        """,
+    }
+  })
+}

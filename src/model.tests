@@ -111,23 +111,38 @@ pub fn chain_lines(
 }
 
 // Returns the lines that suggest a slip in each of two amounts.
-pub fn pair_lines(column: [Int], expected: Int, decimals: Int) -> List<Text> {
+pub fn pair_lines(
+  column: [Int],
+  expected: Int,
+  decimals: Int,
+  is_wide: Bool = false,
+) -> List<Text> {
   shortfall = expected - column.sum()
   var lines = List<Text>()
   if shortfall == 0 { return lines }
-  options = column.map(typed => corrections(typed, decimals))
+  var options = column.map(typed => corrections(typed, decimals))
+  if is_wide { options = options.map(rights => (rights + [0]).sorted()) }
   for row, typed in column {
     for right in options[row] {
       for later in row + 1..column.size {
         later_right = column[later] + shortfall - (right - typed)
         if not options[later].has(later_right) { continue }
-        first = fix_text(row, typed, right, decimals)
-        lines.push("  {first} and {fix_text(later, column[later], later_right, decimals)}")
+        first = half_text(column, row, right, later, decimals) else continue
+        second = half_text(column, later, later_right, row, decimals) else continue
+        lines.push("  {first} and {second}")
       }
     }
   }
 
   lines
+}
+
+// Describes one half of a pair, unless no slip would explain it.
+fn half_text(column: [Int], row: Int, right: Int, other_row: Int, decimals: Int) -> Text? {
+  var names = slips_between(right, column[row], decimals)
+  if right == 0 { names.append(repeat_names(column, row, [row, other_row])) }
+  if names.is_empty() { return none }
+  named_fix_text(row, column[row], right, decimals, names)
 }
 
 fn fix_text(row: Int, typed: Int, right: Int, decimals: Int) -> Text {

@@ -7,6 +7,7 @@ part proofs/pairs
 import ./amounts { Amount }
 import ./columns { Column }
 import ./packed { DigitCount }
+import ./repeats { Copies }
 import ./search { Fix, Shortfall }
 import ./slips { Correction, Kind, Kinds }
 import ./typing
@@ -15,25 +16,40 @@ import ./typing
 pub data Match { first: Size, start: Size, end: Size }
 
 // The matches are in order of their first line and then of its change, and each range is in line
-// order.
-pub type Pairs { pub readonly fixes: List<Fix> = [], pub readonly matches: List<Match> = [] }
+// order. Only a wide search needs each row's copies.
+pub type Pairs {
+  pub readonly fixes: List<Fix> = [],
+  pub readonly matches: List<Match> = [],
+  copies: List<Copies> = [],
+}
   claim every found in @matches {
     found.first < @fixes.size and found.start < found.end <= @fixes.size
   }
 
 // Whether these fixes undo slips on two lines, in this order, and together put a wrong total right.
-pub spec fn fits(column: Column, first: Fix, second: Fix) -> Bool {
+pub spec fn fits(column: Column, is_wide: Bool, first: Fix, second: Fix) -> Bool {
   column.total != column.expected
     and first.row < second.row
-    and search.is_real(column, first)
-    and search.is_real(column, second)
+    and can_pair(column, is_wide, first, second.row)
+    and can_pair(column, is_wide, second, first.row)
     and search.both_balance(column, first, second)
 }
 
-pub spec fn Pairs.all_fit(self, column: Column) -> Bool {
-  every found in @matches {
-    every at in found.start..found.end { fits(column, @fixes[found.first], @fixes[at]) }
-  }
+// Whether the fix undoes a basic slip, or strikes out a repeat of some row besides the other one.
+pub spec fn can_pair(column: Column, is_wide: Bool, fix: Fix, other_row: Int) -> Bool {
+  search.is_real(column, fix)
+    or (is_wide and strikes_out(column, fix) and repeats.is_repeat(column, fix.row, other_row))
+}
+
+spec fn strikes_out(column: Column, fix: Fix) -> Bool {
+  fix.gives(column, fix.row, 0) and fix.kinds == Kinds.of(:repeat)
+}
+
+pub spec fn Pairs.all_fit(self, column: Column, is_wide: Bool) -> Bool {
+  (@matches.is_empty() or not is_wide or repeats.lists_copies(@copies, column))
+    and every found in @matches {
+      every at in found.start..found.end { fits(column, is_wide, @fixes[found.first], @fixes[at]) }
+    }
 }
 
 pub spec fn Pairs.has(self, first: Fix, second: Fix) -> Bool {
@@ -42,35 +58,45 @@ pub spec fn Pairs.has(self, first: Fix, second: Fix) -> Bool {
   }
 }
 
-pub fn find(column: Column) -> Pairs {
-  claim result.all_fit(column)
+// Returns the row that one fix of a pair repeats, if it's a repeat.
+pub fn Pairs.original(self, fix: Fix, other: Fix) -> Size? {
+  proved require not fix.kinds.has(:repeat) or fix.row < @copies.size
+
+  if fix.kinds.has(:repeat) { @copies[fix.row].original(other.row) } else { none }
+}
+
+pub fn find(column: Column, is_wide: Bool) -> Pairs {
+  claim result.all_fit(column, is_wide)
 
   // If the total is wrong, no pair that fits is left out.
   claim every first: Fix {
     every second: Fix {
-      if fits(column, first, second) { result.has(first, second) }
+      if fits(column, is_wide, first, second) { result.has(first, second) }
     }
   }
 
   shortfall = search.reachable_shortfall(column) else return Pairs {}
-  var fixes = possible_fixes(column)
+  copies = if is_wide { repeats.find(column) } else { [] }
+  var fixes = possible_fixes(column, is_wide, copies)
   spec unsorted = fixes
   fixes.sort_by_int(fix => fix.change)
   prove every fix in unsorted { fixes.has(fix) }
   prove has_all(fixes, column, column.entries.size)
+  prove not is_wide or has_repeats(fixes, column, column.entries.size)
 
   var matches = match_up(fixes, shortfall)
+  if is_wide { matches = leaving_originals(matches, fixes, column, copies) }
   spec in_change_order = matches
   matches.sort_by_int(found => fixes[found.first].row)
   prove every found in in_change_order { matches.has(found) }
-  prove matches_all(matches, fixes, shortfall, fixes.size)
-  pairs = Pairs { fixes, matches }
+  prove matches_fitting(matches, fixes, column, is_wide)
+  pairs = Pairs { fixes, matches, copies }
   prove every first: Fix {
     every second: Fix {
-      if fits(column, first, second) { pairs.has(first, second) }
+      if fits(column, is_wide, first, second) { pairs.has(first, second) }
     }
   } by {
-    pair_is_matched(column, pairs, first, second)
+    pair_is_matched(column, is_wide, pairs, first, second)
   }
 
   pairs
@@ -87,17 +113,22 @@ pub fn Pairs.count(self) -> i128 {
 }
 
 // Returns every correction of every amount, in the column's order.
-fn possible_fixes(column: Column) -> List<Fix> {
-  claim every fix in result { search.is_real(column, fix) }
+fn possible_fixes(column: Column, is_wide: Bool, copies: [Copies]) -> List<Fix> {
+  proved require not is_wide or repeats.lists_copies(copies, column)
+  claim every fix in result { can_pair(column, is_wide, fix, fix.row) }
   claim rows_ascend(result)
   claim has_all(result, column, column.entries.size)
+  claim if is_wide { has_repeats(result, column, column.entries.size) }
 
   var fixes = List<Fix>()
   for row, entry in column.entries {
     invariant rows_ascend(fixes)
-      and every fix in fixes { fix.row < row and search.is_real(column, fix) }
+      and every fix in fixes { fix.row < row and can_pair(column, is_wide, fix, fix.row) }
 
     add_fixes(edit fixes, row, entry.amount, column.decimals)
+    if is_wide and copies[row].original(row) is not none {
+      fixes.push(Fix { row, change: -entry.amount.value(), kinds: Kinds.of(:repeat) })
+    }
   }
 
   fixes
@@ -184,4 +215,40 @@ fn match_up(fixes: [Fix], shortfall: Shortfall) -> List<Match> {
   }
 
   matches
+}
+
+// Leaves out each pair that corrects an amount, and strikes out a repeat that has no other
+// original.
+//
+// That takes the first row of some value, matched with fixes that take away that value. Only one
+// match for each change is like that, so it's cheap to try its pairs one at a time.
+fn leaving_originals(
+  matches: [Match],
+  fixes: [Fix],
+  column: Column,
+  copies: [Copies],
+) -> List<Match> {
+  proved require repeats.lists_copies(copies, column) and column.total != column.expected
+  proved require every fix in fixes { can_pair(column, true, fix, fix.row) }
+  proved require every found in matches { is_match(fixes, found, column.expected - column.total) }
+  proved require matches_all(matches, fixes, column.expected - column.total, fixes.size)
+  claim every found in result { match_fits(fixes, found, column, true) }
+  claim matches_fitting(result, fixes, column, true)
+
+  var kept = List<Match>()
+  for found in matches {
+    row = fixes[found.first].row
+    if copies[row].original(row) is not none
+        or fixes[found.start].change != -column.entries[row].amount.value() {
+      kept.push(found)
+      continue
+    }
+
+    for at in found.start..found.end {
+      if fixes[at].kinds.has(:repeat) and copies[fixes[at].row].original(row) is none { continue }
+      kept.push(Match { ..found, start: at, end: at + 1 })
+    }
+  }
+
+  kept
 }

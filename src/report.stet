@@ -25,7 +25,7 @@ pub fn write(
 
   // So is every pair, unless the list is cut short.
   claim if succeeds and max_pairs is none {
-    has_printed_chains(column, is_wide) and has_printed_pairs(column)
+    has_printed_chains(column, is_wide) and has_printed_pairs(column, is_wide)
   }
 
   claim (succeeds and result is :balanced) == (succeeds and column.total == column.expected)
@@ -50,7 +50,7 @@ spec fn has_single(column: Column, is_wide: Bool) -> Bool {
 
 spec fn has_pair(column: Column, is_wide: Bool) -> Bool {
   (any first: Fix {
-    any second: Fix { pairs.fits(column, first, second) }
+    any second: Fix { pairs.fits(column, is_wide, first, second) }
   })
     or any row in 0..column.entries.size {
       any right: Int { search.fits_as_chain(column, is_wide, row, right) }
@@ -81,16 +81,16 @@ spec fn has_printed_chains(column: Column, is_wide: Bool) -> Bool {
   }
 }
 
-spec fn has_printed_pairs(column: Column) -> Bool {
+spec fn has_printed_pairs(column: Column, is_wide: Bool) -> Bool {
   every first: Fix {
     every second: Fix {
-      if pairs.fits(column, first, second) { has_printed_pair(first, second) }
+      if pairs.fits(column, is_wide, first, second) { has_printed_pair(first, second) }
     }
   }
 }
 
 spec fn has_printed_pair(first: Fix, second: Fix) -> Bool {
-  any pair_line(_, earlier, later) returned line {
+  any pair_line(_, _, earlier, later, _) returned line {
     earlier == first and later == second and print(line, _) returned _
   }
 }
@@ -127,13 +127,13 @@ fn write_pairs(
   add: fn([u8]) fails io.Error,
 ) -> i128 {
   claim if succeeds and max_pairs is none {
-    has_printed_chains(column, is_wide) and has_printed_pairs(column)
+    has_printed_chains(column, is_wide) and has_printed_pairs(column, is_wide)
   }
 
   claim if succeeds { (result > 0) == has_pair(column, is_wide) }
 
   chains = search.chains(column, is_wide)
-  found = pairs.find(column)
+  found = pairs.find(column, is_wide)
   count = chains.size + found.count()
   prove if chains.size > 0 { has_pair(column, is_wide) } by {
     chain = chains[0]
@@ -143,7 +143,7 @@ fn write_pairs(
 
   prove if found.matches.size > 0 { has_pair(column, is_wide) } by {
     range = found.matches[0]
-    prove pairs.fits(column, found.fixes[range.first], found.fixes[range.start])
+    prove pairs.fits(column, is_wide, found.fixes[range.first], found.fixes[range.start])
   }
 
   print(heading(count, "pair of slips", "pairs of slips"), add)
@@ -158,7 +158,7 @@ fn write_pairs(
     print(chain_line(column, chain), add)
   }
 
-  list_pairs(column, found, max_pairs.map(most => most - listed_chains.size), add)
+  list_pairs(column, is_wide, found, max_pairs.map(most => most - listed_chains.size), add)
   if max_pairs is some(most) and most < count {
     print("  ({(count - most).text().with_commas()} not listed)\n", add)
   }
@@ -167,8 +167,14 @@ fn write_pairs(
 }
 
 // Lists the pairs that are on two lines, or only the first `limit` of them.
-fn list_pairs(column: Column, found: Pairs, limit: Int?, add: fn([u8]) fails io.Error) {
-  proved require found.all_fit(column)
+fn list_pairs(
+  column: Column,
+  is_wide: Bool,
+  found: Pairs,
+  limit: Int?,
+  add: fn([u8]) fails io.Error,
+) {
+  proved require found.all_fit(column, is_wide)
   claim if succeeds and limit is none {
     every first: Fix {
       every second: Fix {
@@ -191,7 +197,10 @@ fn list_pairs(column: Column, found: Pairs, limit: Int?, add: fn([u8]) fails io.
         left = count - 1
       }
 
-      print(pair_line(column, found.fixes[range.first], found.fixes[at]), add)
+      first = found.fixes[range.first]
+      second = found.fixes[at]
+      originals = (found.original(first, second), found.original(second, first))
+      print(pair_line(column, is_wide, first, second, originals), add)
     }
   }
 }
@@ -222,28 +231,47 @@ fn chain_line(column: Column, chain: Chain) -> Text {
   proved require search.both_balance(column, chain.first, chain.second)
   spec last = search.value_at(column, chain.first.row) + chain.first.change + chain.second.change
   claim result
-    == "  {describe(column, chain.first)} -> {money(column, last)} ({names(chain.second.kinds)})\n"
+    == "  {describe(column, chain.first, none)} -> {money(column, last)} ({names(chain.second.kinds)})\n"
   claim search.balances_with(column, chain.first.row, last)
 
   typed = column.entries[chain.first.row].amount.value()
   right = money(column, typed + chain.first.change + chain.second.change)
-  "  {describe(column, chain.first)} -> {right} ({names(chain.second.kinds)})\n"
+  "  {describe(column, chain.first, none)} -> {right} ({names(chain.second.kinds)})\n"
 }
 
-fn pair_line(column: Column, first: Fix, second: Fix) -> Text {
-  proved require first.row < second.row and search.both_balance(column, first, second)
-  proved require search.is_real(column, first) and search.is_real(column, second)
-  claim result == "  {describe(column, first)} and {describe(column, second)}\n"
-
-  "  {describe(column, first)} and {describe(column, second)}\n"
-}
-
-fn describe(column: Column, fix: Fix) -> Text {
-  require fix.row < column.entries.size
+fn pair_line(
+  column: Column,
+  is_wide: Bool,
+  first: Fix,
+  second: Fix,
+  originals: (Size?, Size?),
+) -> Text {
+  proved require pairs.fits(column, is_wide, first, second)
+  proved require search.names_original(column, first.row, second.row, first.kinds, originals.0)
+  proved require search.names_original(column, second.row, first.row, second.kinds, originals.1)
   claim result
-    == correction(column, fix.row, search.value_at(column, fix.row) + fix.change, fix.kinds, none)
+    == "  {describe(column, first, originals.0)} and {describe(column, second, originals.1)}\n"
 
-  correction(column, fix.row, column.entries[fix.row].amount.value() + fix.change, fix.kinds, none)
+  "  {describe(column, first, originals.0)} and {describe(column, second, originals.1)}\n"
+}
+
+fn describe(column: Column, fix: Fix, original: Size?) -> Text {
+  require fix.row < column.entries.size, (original else fix.row) <= fix.row
+  claim result == correction(
+    column,
+    fix.row,
+    search.value_at(column, fix.row) + fix.change,
+    fix.kinds,
+    original,
+  )
+
+  correction(
+    column,
+    fix.row,
+    column.entries[fix.row].amount.value() + fix.change,
+    fix.kinds,
+    original,
+  )
 }
 
 fn correction(column: Column, row: Size, right: i128, kinds: Kinds, original: Size?) -> Text {

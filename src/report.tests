@@ -36,7 +36,7 @@ fn model_suggestions(
 ) -> List<Text> {
   model.single_lines(values, expected, decimals, is_wide)
     + model.chain_lines(values, expected, decimals, is_wide)
-    + model.pair_lines(values, expected, decimals)
+    + model.pair_lines(values, expected, decimals, is_wide)
 }
 
 // A slip to make in a column. The numbers choose an amount, and one of the ways to mistype it.
@@ -310,4 +310,28 @@ test "a dropped digit is found though its correction is larger than 64 bits" {
   typed: List<Int> = [5_25] + List.filled(2000, -5_000_000_000_000_000)
   expect suggestions(typed, 5_25, 2, is_wide: true)
     == ["  line 1: 5.25 -> 100,000,000,000,000,005.25 (dropped digit)"]
+}
+
+test "a repeat isn't paired with a correction to its only original" {
+  expect suggestions([54_20, 54_20], 45_20, 2, is_wide: true).is_empty()
+  expect suggestions([18_37, 18_37], 0, 2, is_wide: true).all(line => not line.contains("repeat"))
+}
+
+test "columns full of copies get the model's pairs, and count them however few are listed" {
+  // Striking out 9.00 makes the same change as a swap in 54.20, or as reversing 4.50.
+  choices = [9_00, 54_20, 4_50, -9_00, 0]
+  typed = List.filled_by(4, _ => choices[each(0..5)])
+  for shortfall in [-18_00, -17_10, -27_00, -9_00, 9_00, -63_20] {
+    expected = typed.sum() + shortfall
+    expect_wide_suggestions(typed, expected, 2)
+
+    all = model.chain_lines(typed, expected, 2, true) + model.pair_lines(typed, expected, 2, true)
+    if all.size <= 2 { continue }
+    expect report_lines(typed, expected, 2, 2, true).last_items(4) == [
+      "{all.size} pairs of slips would explain it:",
+      all[0],
+      all[1],
+      "  ({all.size - 2} not listed)",
+    ]
+  }
 }

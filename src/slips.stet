@@ -29,7 +29,7 @@ pub fn Kinds.empty() -> Kinds {
   Kinds {}
 }
 
-fn Kinds.of(kind: Kind) -> Kinds { Kinds { bits: u8(1) << Int(kind) } }
+pub fn Kinds.of(kind: Kind) -> Kinds { Kinds { bits: u8(1) << Int(kind) } }
 
 pub fn Kinds.adding(self, added: Kind) -> Kinds {
   claim every kind: Kind { result.has(kind) == (@has(kind) or kind == added) }

@@ -16,6 +16,7 @@ make_column() {
 }
 
 # Each suggestion has to start from the amounts in the column, and take 8.10 from their total.
+# A repeat has to be of an earlier, equal line, which the suggestion leaves alone.
 check_suggestions() {
   awk '
     function cents(text) { gsub(/[,.]/, "", text); return text + 0 }
@@ -23,9 +24,15 @@ check_suggestions() {
     /^  line/ {
       change = 0
       for (i = 1; i <= NF; i++) {
-        if ($i == "line") {
+        if ($i == "line" && $(i - 1) == "of") {
+          original = $(i + 1) + 0
+          if (original >= row || column[original] != column[row] || index($0, "line " original ":")) {
+            print "wrong original: " $0; exit 1
+          }
+        } else if ($i == "line") {
+          row = $(i + 1) + 0
           amount = cents($(i + 2))
-          if (amount != column[$(i + 1) + 0]) { print "wrong amount: " $0; exit 1 }
+          if (amount != column[row]) { print "wrong amount: " $0; exit 1 }
         } else if ($i == "->") {
           change += cents($(i + 1)) - amount
           amount = cents($(i + 1))
@@ -59,4 +66,17 @@ total=$(make_column 1000000)
 grep -qxF '  line 1000000: 19.05 -> 10.95 (swapped pair)' out
 grep -q 'not listed' out
 check_suggestions
+check_counts
+
+"$PROGRAM" "$total" column --wide --pairs 10 > out
+grep -qxF '  line 1000000: 19.05 -> 10.95 (swapped pair)' out
+grep -qF '(dropped digit)' out
+check_suggestions
+check_counts
+
+# Any of a million equal amounts may have a swap, and any other that still has an original may be a
+# repeat. That's 999,998 pairs for each line.
+awk 'BEGIN { for (row = 0; row < 1000000; row++) print "54.20" }' > column
+"$PROGRAM" 54,199,936.80 column --wide --pairs 10 > out
+grep -qxF '999,998,000,000 pairs of slips would explain it:' out
 check_counts

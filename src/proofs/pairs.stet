@@ -27,6 +27,15 @@ spec fn has_all(fixes: [Fix], column: Column, end: Int) -> Bool {
   }
 }
 
+// Whether there's a fix for every repeat in the rows before `end`.
+spec fn has_repeats(fixes: [Fix], column: Column, end: Int) -> Bool {
+  every row in 0..end {
+    if repeats.is_repeat(column, row, row) {
+      any fix in fixes { fix.row == row and strikes_out(column, fix) }
+    }
+  }
+}
+
 // Whether the fix names just the kinds that share its change, among the corrections before `end`.
 spec fn sums_up(fix: Fix, corrections: [Correction], end: Int, typed: Int) -> Bool {
   require end <= corrections.size
@@ -51,29 +60,50 @@ spec fn matches_all(matches: [Match], fixes: [Fix], shortfall: Int, end: Int) ->
   }
 }
 
+spec fn match_fits(fixes: [Fix], found: Match, column: Column, is_wide: Bool) -> Bool {
+  found.first < fixes.size
+    and found.start < found.end <= fixes.size
+    and every at in found.start..found.end { fits(column, is_wide, fixes[found.first], fixes[at]) }
+}
+
+// Whether every two of the fixes that fit are matched.
+spec fn matches_fitting(matches: [Match], fixes: [Fix], column: Column, is_wide: Bool) -> Bool {
+  every i in 0..fixes.size {
+    every j in 0..fixes.size {
+      if fits(column, is_wide, fixes[i], fixes[j]) { covers(matches, i, j) }
+    }
+  }
+}
+
+spec fn covers(matches: [Match], first: Int, second: Int) -> Bool {
+  any found in matches { found.first == first and found.start <= second < found.end }
+}
+
 // Whether `other` sorts below all the fixes that would complete `fix` on a later line.
 spec fn is_passed(other: Fix, fix: Fix, shortfall: Int) -> Bool {
   other.change + fix.change < shortfall
     or (other.change + fix.change == shortfall and other.row <= fix.row)
 }
 
-proof fn pair_is_matched(column: Column, pairs: Pairs, first: Fix, second: Fix) {
+proof fn pair_is_matched(column: Column, is_wide: Bool, pairs: Pairs, first: Fix, second: Fix) {
   spec fixes = pairs.fixes
 
-  require every fix in fixes { search.is_real(column, fix) }
+  require every fix in fixes { can_pair(column, is_wide, fix, fix.row) }
+  require not is_wide or has_repeats(fixes, column, column.entries.size)
   require has_all(fixes, column, column.entries.size)
-  require matches_all(pairs.matches, fixes, column.expected - column.total, fixes.size)
-  require fits(column, first, second)
+  require matches_fitting(pairs.matches, fixes, column, is_wide)
+  require fits(column, is_wide, first, second)
 
   claim pairs.has(first, second)
 
-  fix_is_listed(column, fixes, first)
-  fix_is_listed(column, fixes, second)
+  fix_is_listed(column, is_wide, fixes, first)
+  fix_is_listed(column, is_wide, fixes, second)
 }
 
-proof fn fix_is_listed(column: Column, fixes: [Fix], wanted: Fix) {
-  require every fix in fixes { search.is_real(column, fix) }
-  require has_all(fixes, column, column.entries.size), search.is_real(column, wanted)
+proof fn fix_is_listed(column: Column, is_wide: Bool, fixes: [Fix], wanted: Fix) {
+  require every fix in fixes { can_pair(column, is_wide, fix, fix.row) }
+  require not is_wide or has_repeats(fixes, column, column.entries.size)
+  require has_all(fixes, column, column.entries.size), can_pair(column, is_wide, wanted, wanted.row)
   claim fixes.has(wanted)
 
   prove every fix in fixes {
