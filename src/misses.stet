@@ -19,13 +19,18 @@ pub fn is_wrong_digit(right: i128, typed: Value, decimals: DigitCount) -> Bool {
   var unit = i128(1)
   for place in 0..i128_digits {
     invariant unit == pow10(place)
+    invariant every at in 0..place { not typing.is_wrong_at(from, to, at, decimals) }
 
     if without_digit(from, unit) == without_digit(to, unit)
         and (place <= decimals or min(from, to) >= unit) {
       return true
     }
 
-    if unit > max(from, to) / 10 { break }
+    if unit > max(from, to) / 10 {
+      proof typing.wrong_digit_is_within(from, to, place, decimals)
+      break
+    }
+
     unit *= 10
   }
 
@@ -42,10 +47,18 @@ pub fn is_dropped_digit(right: i128, typed: Value, decimals: DigitCount) -> Bool
   var unit = i128(1)
   for place in 0..i128_digits {
     invariant unit == pow10(place)
+    invariant every at in 0..place {
+      not typing.is_drop_closing_from_left(from, to, at)
+        and not (at < decimals and typing.is_drop_closing_from_right(from, to, at))
+    }
 
     rest = without_digit(from, unit)
     if rest == to or (place < decimals and to % 10 == 0 and rest == to / 10) { return true }
-    if unit > from / 10 and place >= decimals { break }
+    if unit > from / 10 and place >= decimals {
+      proof typing.dropped_digit_is_within(from, to, place)
+      break
+    }
+
     unit *= 10
   }
 

@@ -86,6 +86,8 @@ pub fn find(column: Column, is_wide: Bool) -> Pairs {
 
   var matches = match_up(fixes, shortfall)
   if is_wide { matches = leaving_originals(matches, fixes, column, copies) }
+  proof fits_by_sum(column, is_wide, fixes)
+  prove matches_fitting(matches, fixes, column, is_wide)
   spec in_change_order = matches
   matches.sort_by_int(found => fixes[found.first].row)
   prove every found in in_change_order { matches.has(found) }
@@ -235,8 +237,14 @@ fn leaving_originals(
   claim every found in result { match_fits(fixes, found, column, true) }
   claim matches_fitting(result, fixes, column, true)
 
+  proof fits_by_sum(column, true, fixes)
   var kept = List<Match>()
-  for found in matches {
+  for done, found in matches {
+    invariant every each in kept { match_fits(fixes, each, column, true) }
+    invariant every i in 0..done {
+      keeps_fitting(kept, matches[i], matches[i].end, fixes, column)
+    }
+
     row = fixes[found.first].row
     if copies[row].original(row) is not none
         or fixes[found.start].change != -column.entries[row].amount.value() {
@@ -245,6 +253,13 @@ fn leaving_originals(
     }
 
     for at in found.start..found.end {
+      invariant every each in kept { match_fits(fixes, each, column, true) }
+      invariant every i in 0..done {
+        keeps_fitting(kept, matches[i], matches[i].end, fixes, column)
+      }
+
+      invariant keeps_fitting(kept, found, at, fixes, column)
+
       if fixes[at].kinds.has(:repeat) and copies[fixes[at].row].original(row) is none { continue }
       kept.push(Match { ..found, start: at, end: at + 1 })
     }

@@ -147,6 +147,8 @@ pub fn singles(column: Column, is_wide: Bool) -> List<Single> {
   copies = if is_wide { repeats.find(column) } else { [] }
   var found = List<Single>(), missed_keys = List<Single>()
   for row, entry in column.entries {
+    invariant is_group(found, false, row) and is_group(missed_keys, true, row)
+
     right = entry.amount.value() + column.shortfall()
     var kinds = typing_kinds(right, entry.amount, column.decimals, is_wide)
     original = if is_wide and right == 0 { copies[row].original(row) } else { none }
@@ -202,6 +204,7 @@ pub fn chains(column: Column, is_wide: Bool) -> List<Chain> {
   }
 
   proof one_amount_balances(column)
+  proof typing.zero_is_never_mistyped(column.decimals)
   change = reachable_shortfall(column) else return []
   var found = List<Chain>()
   for row, entry in column.entries {

@@ -75,6 +75,13 @@ spec fn matches_fitting(matches: [Match], fixes: [Fix], column: Column, is_wide:
   }
 }
 
+// Whether those of the match's pairs that fit have been kept, up to `end`.
+spec fn keeps_fitting(kept: [Match], found: Match, end: Int, fixes: [Fix], column: Column) -> Bool {
+  found.first < fixes.size and end <= fixes.size and every at in found.start..end {
+    if fits(column, true, fixes[found.first], fixes[at]) { covers(kept, found.first, at) }
+  }
+}
+
 spec fn covers(matches: [Match], first: Int, second: Int) -> Bool {
   any found in matches { found.first == first and found.start <= second < found.end }
 }
@@ -106,9 +113,24 @@ proof fn fix_is_listed(column: Column, is_wide: Bool, fixes: [Fix], wanted: Fix)
   require has_all(fixes, column, column.entries.size), can_pair(column, is_wide, wanted, wanted.row)
   claim fixes.has(wanted)
 
+  typing.zero_is_never_mistyped(column.decimals)
   prove every fix in fixes {
     if fix.row == wanted.row and fix.change == wanted.change { fix == wanted }
   } by {
     slips.same_kinds(fix.kinds, wanted.kinds)
+  }
+}
+
+// Two fixes that add up fit, unless the first changes the second's only original.
+proof fn fits_by_sum(column: Column, is_wide: Bool, fixes: [Fix]) {
+  require column.total != column.expected
+  require every fix in fixes { can_pair(column, is_wide, fix, fix.row) }
+  claim every first in fixes {
+    every second in fixes {
+      fits(column, is_wide, first, second)
+        == (first.row < second.row
+          and first.change + second.change == column.expected - column.total
+          and (not second.kinds.has(:repeat) or repeats.is_repeat(column, second.row, first.row)))
+    }
   }
 }

@@ -199,3 +199,45 @@ pub proof fn zeros_are_counted(longer: Int, shorter: Int, rest: Int, dropped: In
     }
   }
 }
+
+// No basic slip turns zero into another amount. So such a correction is never also a repeat.
+pub proof fn zero_is_never_mistyped(decimals: Int) {
+  claim every typed: Int { not is_any_short_slip(0, typed, decimals) } by {
+    if 0 < typed.abs() <= max_value { nothing_moves_from_zero(typed.abs()) }
+  }
+}
+
+proof fn nothing_moves_from_zero(number: Int) {
+  require 0 < number <= max_value
+  claim every place: Int {
+    place < 0
+      or not (is_swap(0, number, place)
+        or is_double_leftward(0, number, place)
+        or is_double_rightward(0, number, place))
+  }
+
+  claim every count: Int {
+    count < 1 or not (is_shift(0, number, count) or is_shift(number, 0, count))
+  }
+
+  prove every at: Int { at < 0 or digit_at(0, at) == 0 }
+
+  digits_differ(number, 0, 16)
+}
+
+// A missed key is never to the left of both amounts' digits, the first of which is at `top`.
+pub proof fn wrong_digit_is_within(from: Int, to: Int, top: Int, decimals: Int) {
+  require top >= 0, 0 <= from < 10 * pow10(top), 0 <= to < 10 * pow10(top), from != to
+  claim every place: Int { place <= top or not is_wrong_at(from, to, place, decimals) } by {
+    if place > top { pow10_grows(top + 1, place) }
+  }
+}
+
+pub proof fn dropped_digit_is_within(from: Int, to: Int, top: Int) {
+  require top >= 0, 0 <= from < 10 * pow10(top), from != to
+  claim every place: Int {
+    place <= top or not is_drop_closing_from_left(from, to, place)
+  } by {
+    if place > top { pow10_grows(top + 1, place) }
+  }
+}
