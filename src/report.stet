@@ -42,6 +42,18 @@ pub fn write(
   if single_count > 0 or pair_count > 0 { :explained } else { :unexplained }
 }
 
+// A full report has all that fits, so a wide one has every correction that a basic one has. It may
+// explain an amount by one slip where that took two.
+pub proof fn widening_loses_nothing(column: Column, row: Int, right: Int, first: Fix, second: Fix) {
+  spec is_wide_single = search.fits_as_single(column, true, row, right)
+  claim if search.fits_as_single(column, false, row, right) { is_wide_single }
+  claim if search.fits_as_chain(column, false, row, right) {
+    is_wide_single or search.fits_as_chain(column, true, row, right)
+  }
+
+  claim if pairs.fits(column, false, first, second) { pairs.fits(column, true, first, second) }
+}
+
 spec fn has_single(column: Column, is_wide: Bool) -> Bool {
   any row in 0..column.entries.size {
     any right: i128 { search.fits_as_single(column, is_wide, row, right) }
@@ -220,6 +232,7 @@ fn heading(count: i128, singular: Str, plural: Str) -> Text {
 
 fn single_line(column: Column, is_wide: Bool, single: Single) -> Text {
   proved require single.explains(column, is_wide)
+  claim if single.kinds.has(:repeat) { leaves_a_copy(column, single.row, single.row) }
   claim result
     == "  {correction(column, single.row, single.right, single.kinds, single.original)}\n"
 
@@ -249,10 +262,20 @@ fn pair_line(
   proved require pairs.fits(column, is_wide, first, second)
   proved require search.names_original(column, first.row, second.row, first.kinds, originals.0)
   proved require search.names_original(column, second.row, first.row, second.kinds, originals.1)
+  claim if first.kinds.has(:repeat) { leaves_a_copy(column, first.row, second.row) }
+  claim if second.kinds.has(:repeat) { leaves_a_copy(column, second.row, first.row) }
   claim result
     == "  {describe(column, first, originals.0)} and {describe(column, second, originals.1)}\n"
 
   "  {describe(column, first, originals.0)} and {describe(column, second, originals.1)}\n"
+}
+
+// Whether the struck-out amount is still somewhere in the column, outside the rows that changed.
+spec fn leaves_a_copy(column: Column, struck: Int, other: Int) -> Bool {
+  values = search.values_of(column)
+  any row in 0..values.size {
+    row != struck and row != other and values.get(struck) == values[row]
+  }
 }
 
 fn describe(column: Column, fix: Fix, original: Size?) -> Text {
