@@ -19,9 +19,10 @@ Build it with `stet release -o out/slipped`, and put out/ on your PATH.
 
 Each line is one explanation, and reads `what was typed -> what the receipt would say`.
 
-`slipped TOTAL [FILE] [--pairs N]` reads one amount from each line of FILE, or of standard input.
-Write amounts as `1204.5`, `1,204.50`, `-8.10` or `(8.10)`, with up to 16 digits. A long column has
-many pairs that fit by chance, so `--pairs 10` lists only the first ten.
+`slipped TOTAL [FILE] [--pairs N] [--wide]` reads one amount from each line of FILE, or of standard
+input. Write amounts as `1204.5`, `1,204.50`, `-8.10` or `(8.10)`, with up to 16 digits. A long
+column has many pairs that fit by chance, so `--pairs 10` lists only the first ten. `--wide` tries
+three more kinds of slip.
 
 It exits with 0 if the total is right or it found an explanation, with 1 if it found none, and with
 2 if it couldn't read the input. If the report is cut off, it exits with 101, or with 141 for a
@@ -36,20 +37,54 @@ closed pipe.
 | doubled digit | A key was pressed twice | 122.50, 12.55, or on an adding machine 125.50 |
 | reversed sign | A credit was entered as a debit, or the other way round | -12.50 |
 
+## A wider search
+
+`--wide` also looks for these. An amount's digits are those that the report prints.
+
+| Slip | What happened | 12.34 might be typed as |
+|-|-|-|
+| wrong digit | Just one digit differs, and there are equally many | 12.84 |
+| dropped digit | A digit wasn't typed, and those on its left closed up. After the point, those on its right may have instead | 2.34, 1.34, 1.24, 1.23, or 12.40, 12.30 |
+| repeat | An amount other than zero has the value of an earlier line, and shouldn't be there | 12.34 on two lines |
+
+    $ printf '37.12\n5\n5.00\n' | slipped 42.12 --wide
+    The total of 3 amounts is 47.12, which is 5.00 more than the expected 42.12.
+
+    3 single slips would explain it:
+      line 3: 5.00 -> 0.00 (wrong digit or repeat of line 2)
+      line 1: 37.12 -> 32.12 (wrong digit)
+      line 2: 5.00 -> 0.00 (wrong digit)
+
+    Look also for a missing amount of -5.00.
+
+    No pair of slips would explain it.
+
+- A wrong or dropped digit keeps the sign, though a typed zero may have had either. These two fit
+  many lines by chance, so what only they explain comes after the other single slips, and they're
+  never part of a pair.
+- A repeat can pair with another, or with one of the first four kinds on another line. It names the
+  first earlier line of its value that the suggestion leaves alone, and isn't listed without one.
+- An amount that any single slip puts right isn't listed again with two.
+- The missing amount is the expected total minus the column's, in case a receipt was left out. It
+  isn't counted as an explanation, and doesn't affect the exit code.
+
 ## How it works
 
 An amount is sixteen packed decimal digits in a 64-bit word (src/packed.stet), so undoing a slip is
 a few masks and shifts (src/slips.stet). When it looks for one slip with a given change, remainders
 modulo 9 and 11 say which slips are worth trying (src/sieves.stet). For slips on two lines, it sorts
 every possible change, and matches them from both ends (src/pairs.stet). A single slip's correction
-that's too long to pack is tested as a plain number.
+that's too long to pack is tested as a plain number, as are wrong and dropped digits
+(src/misses.stet). A repeat needs only the first two lines with its value (src/repeats.stet).
 
 For 2,000 amounts it printed all 63,193 pairs in 0.03 s. With `--pairs 10`, 100,000 amounts took
-0.3 s and 62 MB, and a million took 3.7 s and 600 MB.
+0.3 s and 62 MB, and a million took 3.7 s and 600 MB. With `--wide` too, a million took 4.4 s and
+620 MB, or 2.5 s and 670 MB if they were all equal, or 6 s if they all had 16 digits.
 
 ## What's proved
-These hold for every input. src/typing.stet says what a slip is, and src/notation.stet says what a
-written amount means. The proofs take those two files as right, along with Stet's own library.
+These hold for every input, with or without `--wide`. src/typing.stet says what a slip is, the top of
+src/repeats.stet what a repeat is, and src/notation.stet what a written amount means. The proofs
+take those definitions as right, along with Stet's own library.
 
 - **Amounts are read exactly.** Each line that isn't blank becomes one amount, with its line number
   and the value that was written, even after padding to more decimal places. So does the total. An
@@ -61,7 +96,11 @@ written amount means. The proofs take those two files as right, along with Stet'
 - **No single slip that fits is left out** of a report that finishes, despite the pruning by
   remainders, and however many digits its correction has.
 - **Nor is a pair,** on two lines or in one amount, if the total is wrong and `--pairs` isn't given.
-  That covers the pairs whose corrections fit in 16 digits, at the column's decimal places.
+  That covers the pairs whose corrections fit in 16 digits, at the column's decimal places. An
+  amount that one slip puts right is listed as a single slip instead.
+- **A repeat names the first earlier line of its value that the suggestion leaves alone,** so a
+  copy of that receipt always remains.
+- **`--wide` loses no correction,** if `--pairs` isn't given.
 - **Single slips come first.** No pair is printed until they all have been.
 - **A suggestion's line of text** has its line number, the amount that was read and the corrected
   amount, each with the right digits, sign and point.
@@ -76,13 +115,13 @@ They stop at `print` in src/report.stet, which passes each line of the report on
 
 ## What's only tested
 Tests compare whole reports with those of a plain model, which mistypes amounts as text
-(src/model.tests), for any digits and 2 to 16 decimal places. That checks the two definitions above
+(src/model.tests), for any digits and 2 to 16 decimal places. That checks the definitions above
 from another side. Only tests cover:
 
 - Reading the command line, splitting the input into lines, and the output reaching the terminal.
-- The summary, the counts in the headings, the wording of errors, and when it exits with a code
-  other than 0 or 1.
+- The summary, the counts in the headings, the line about a missing amount, the wording of errors,
+  and when it exits with a code other than 0 or 1.
 - The words that name the kinds of slip, and where the commas go in a printed amount.
-- That nothing else is printed, that no pair is listed twice, and the order of the pairs.
+- That nothing else is printed, that no pair is listed twice, and the order within each section.
 - Which pairs `--pairs N` lists, and which first step is shown for two slips in one amount.
 - That it finishes in good time. test/large.sh runs it on a million amounts.
