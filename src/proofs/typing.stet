@@ -220,8 +220,6 @@ proof fn nothing_moves_from_zero(number: Int) {
     count < 1 or not (is_shift(0, number, count) or is_shift(number, 0, count))
   }
 
-  prove every at: Int { at < 0 or digit_at(0, at) == 0 }
-
   digits_differ(number, 0, 16)
 }
 
