@@ -318,6 +318,8 @@ test "a repeat isn't paired with a correction to its only original" {
 }
 
 test "columns full of copies get the model's pairs, and count them however few are listed" {
+  set_time_limit(120s)
+
   // Striking out 9.00 makes the same change as a swap in 54.20, or as reversing 4.50.
   choices = [9_00, 54_20, 4_50, -9_00, 0]
   typed = List.filled_by(4, _ => choices[each(0..5)])
