@@ -1,9 +1,12 @@
 # Notes
 
 ## Open questions about the spec
-- **Can a credit be a wrong digit for zero?** A wrong digit keeps the sign, and only a typed zero
-  may have had either. A right amount of 0.00 has no minus to keep, so `--wide` lists 5.00 -> 0.00
-  and 0.00 -> -5.00 as wrong digits, but not -5.00 -> 0.00. A credit can still be a repeat.
+- **May `--save` replace the column's own file?** The ticket says that an OUT that's already there is
+  replaced, but rule 4 says that the original amounts never change. Rule 4 wins, so that's refused
+  with exit code 2, by any name or link, and after `< FILE` too. A pipe doesn't say where its column
+  came from, so there an OUT is refused if it holds exactly the bytes that were piped in.
+- **Should a correction of more than 16 digits be saved?** The report lists it, so it's saved, and
+  the copy adds up. But `slipped` then refuses to read that copy, as it does any such amount.
 
 ## Rules that must always hold
 1. Every suggested correction makes the column total exactly right.
@@ -16,6 +19,9 @@
 6. A line is called a repeat only of an earlier line with the same value, which that suggestion
    leaves untouched. I'm never told to strike out every copy of a receipt.
 7. Unless `--pairs` cuts the list, `--wide` never loses a correction that I'd get without it.
+8. A saved copy adds up to exactly the expected total, and differs from the column in just that one
+   amount.
+9. OUT is never left half written. With an exit code of 1 or 2, it's as it was before.
 
 ## Other rules
 - Blank lines are skipped, but counted in line numbers. Any other line that isn't one amount stops
@@ -29,6 +35,8 @@
   and 10.25 for 1.25 (read as 01.25).
 - A dropped first digit may leave zeros in front, so 5.25 may be a slip for 1,005.25 (typed as
   005.25). A wrong digit can't, since both amounts have to print with equally many digits.
+- A credit is never a wrong digit for zero. So `--wide` lists 5.00 -> 0.00 and 0.00 -> -5.00 as wrong
+  digits, but not -5.00 -> 0.00. A credit can still be a repeat.
 - A correction that several kinds of slip would explain is listed once, with all of their names.
 - Both slips of a pair can be in one amount, unless one slip of a kind that's being tried would put
   it right. Of several ways to make the two, only the one with the smallest first step is shown.
@@ -39,3 +47,6 @@
   first line, its corrected amount (zero for a repeat) and their second line. The order within each
   group says nothing about which is likelier.
 - If the total is right, nothing is suggested, even with `--wide`, though two slips might cancel out.
+- A saved copy keeps the column's byte-order mark, if it has one.
+- `--fix 0` or a negative LINE is a line that isn't there, and exits with 1.
+- If OUT is a symbolic link, the file that it leads to is replaced. OUT can't be `-` or a pipe.
