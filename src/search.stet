@@ -162,6 +162,15 @@ pub fn singles(column: Column, is_wide: Bool) -> List<Single> {
   found
 }
 
+// Returns the single slip that's listed for this line of the input. No line has more than one.
+pub fn single_at(column: Column, is_wide: Bool, line: Int) -> Single? {
+  for single in singles(column, is_wide) {
+    if column.entries[single.row].line == line { return single }
+  }
+
+  none
+}
+
 spec fn Single.ranks_above(self, other: Single) -> Bool {
   is_last = other.kinds.has_only_missed_keys()
   if @kinds.has_only_missed_keys() == is_last { @row < other.row } else { is_last }
