@@ -1,14 +1,16 @@
-// slipped TOTAL [FILE] [--pairs N] [--wide]
+// slipped TOTAL [FILE] [--pairs N] [--wide] [--fix LINE --save OUT]
 must not panic
 
 import cli
 import io
 import system
 import ./columns { Column }
+import ./mending
 import ./report
+import ./saving
 
-// No file is ever created, changed or removed.
-claim never uses files except [files.read]
+// No file is ever created, changed or removed, except by saving a copy.
+claim never uses files except [files.read, saving.save_copy]
 
 // Finds the typing slips that would explain why a column of amounts misses its expected total.
 data Options {
@@ -16,10 +18,17 @@ data Options {
   file: cli.FileOrDash?,  // the amounts, one on each line (default: standard input)
   pairs: Size?,  // list only the first N pairs of slips, and not all of them
   wide: Bool,  // also look for wrong digits, dropped digits, repeats and a missing amount
-}
+  fix: Int?,  // in place of the report, put this line's single slip right in a copy (needs --save)
+  save: cli.File?,  // where to save that copy, replacing any file but the column's own
+} where (fix is none) == (save is none), "--fix and --save have to be given together"
 
 Options is cli.Cli {
-  total as "TOTAL", file as "FILE", pairs as "--pairs N", wide as "--wide"
+  total as "TOTAL",
+  file as "FILE",
+  pairs as "--pairs N",
+  wide as "--wide",
+  fix as "--fix LINE",
+  save as "--save OUT"
 }
 
 fn read_column(options: Options) -> Column {
@@ -38,6 +47,25 @@ fn read_column(options: Options) -> Column {
 
 fn report_error(exit_code: u8, message: Str) -> u8 {
   io.report(exit_code, "slipped: {system.unquoted_line(message)}")
+}
+
+// Saves a copy of the column with that line's slip put right, and returns the exit code.
+fn save_fixed(options: Options, line: Int, out: cli.File) -> u8 {
+  original = saving.read_original(options.file?.path()) catch e { return report_error(2, "{e}") }
+  found = mending.mend(original.text, options.total, line, options.wide) catch e {
+    return report_error(2, "{e}")
+  }
+
+  mended = found else return report_error(1, "no single slip fits line {line}")
+  saving.save_copy(original, out.path(), mended.text) catch e {
+    return report_error(2, "can't save the copy: {e}")
+  }
+
+  io.write_stdout(report.saved_line(out.text(), mended.column, mended.single)) catch e {
+    return report_error(101, "the copy was saved, but the output is incomplete: {e}")
+  }
+
+  0
 }
 
 fn main() -> u8 {
@@ -64,6 +92,10 @@ fn main() -> u8 {
   }
 
   options = cli.read<Options>("slipped") catch e { return cli.report(e) }
+  if options.fix is some(line) and options.save is some(out) {
+    return save_fixed(options, line, out)
+  }
+
   column = read_column(options) catch e { return report_error(2, "{e}") }
 
   var outcome = report.Outcome.unexplained

@@ -1,5 +1,5 @@
 // These tests run the real main on a simulated machine.
-import server/scenarios { CommandResult, read_file, run_command, start_command }
+import server/scenarios { CommandResult, read_file, run_command, start_command, write_file }
 import ./amounts
 import ./model { WideSample }
 
@@ -355,5 +355,115 @@ test "two repeats make a pair" with scenarios {
 
         """,
     }
+  })
+}
+
+const off_by_8_10 = "12.50\n19.05\n-2.13\n54.20\n4.05\n"
+const with_line_2_fixed = "12.50\n10.95\n-2.13\n54.20\n4.05\n"
+const fix_line_2 = "79.57 receipts.txt --fix 2 --save fixed.txt"
+
+// Whatever the scene does, the original has to be left as it was.
+fn with_column_to_fix(scene: fn()) {
+  scenarios.run(main, autostart: false, files: [("receipts.txt", off_by_8_10)], () => {
+    scene()
+    expect read_file("receipts.txt") == off_by_8_10
+  })
+}
+
+test "--fix saves a copy that adds up, and a later copy replaces it" with scenarios {
+  with_column_to_fix(() => {
+    expect run_command(fix_line_2)
+      == CommandResult { stdout: "Saved fixed.txt with line 2: 19.05 -> 10.95 (swapped pair)\n" }
+    expect read_file("fixed.txt") == with_line_2_fixed
+    expect run_command("79.57 fixed.txt")
+      == CommandResult { stdout: "The total of 5 amounts is 79.57, as expected.\n" }
+
+    expect run_command("79.57 receipts.txt --fix 5 --save fixed.txt")
+      == CommandResult { stdout: "Saved fixed.txt with line 5: 4.05 -> -4.05 (reversed sign)\n" }
+    expect run_command("87.67 fixed.txt --pairs 0") == CommandResult {
+      stdout: """
+        The total of 5 amounts is 79.57, which is 8.10 less than the expected 87.67.
+
+        1 single slip would explain it:
+          line 5: -4.05 -> 4.05 (reversed sign)
+
+        No pair of slips would explain it.
+
+        """,
+    }
+  })
+}
+
+test "--fix strikes out a repeat from standard input with --wide" with scenarios {
+  with_column_to_fix(() => {
+    input = "47.36\r\n12.5\r\n\r\n(3.17)\r\n +47.36\r\n"
+    expect run_command("56.69 --fix 5 --save fixed.txt", input: input).exit_code == 1
+    expect run_command("56.69 --wide --fix 5 --save fixed.txt", input: input)
+      == CommandResult { stdout: "Saved fixed.txt with line 5: 47.36 -> 0.00 (repeat of line 1)\n" }
+    expect read_file("fixed.txt") == "47.36\r\n12.5\r\n\r\n(3.17)\r\n 0.00\r\n"
+  })
+}
+
+test "OUT is printed as it was given, and --pairs makes no difference" with scenarios {
+  with_column_to_fix(() => {
+    for out in ["./fixed.txt", ".//./fixed.txt", "März 2027.txt"] {
+      expect run_command("79.57 receipts.txt --pairs 0 --fix 2 --save '{out}'")
+        == CommandResult { stdout: "Saved {out} with line 2: 19.05 -> 10.95 (swapped pair)\n" }
+    }
+  })
+}
+
+test "a line that no single slip fits leaves OUT as it was" with scenarios {
+  with_column_to_fix(() => {
+    write_file("fixed.txt", "old")
+    for (total, line) in [("79.57", 3), ("79.57", 6), ("79.57", 0), ("79.57", -1), ("87.67", 2)] {
+      expect run_command("{total} receipts.txt --fix {line} --save fixed.txt")
+        == CommandResult { exit_code: 1, stderr: "slipped: no single slip fits line {line}\n" }
+    }
+
+    expect read_file("fixed.txt") == "old"
+  })
+}
+
+test "--fix and --save need each other" with scenarios {
+  with_column_to_fix(() => {
+    for option in ["--fix 2", "--save fixed.txt"] {
+      result = run_command("79.57 receipts.txt {option}")
+      expect result.exit_code == 2 and result.stdout == ""
+      expect result.stderr.contains("--fix and --save have to be given together")
+    }
+
+    expect read_file("fixed.txt") is none
+  })
+}
+
+test "nothing is saved from bad input, or in a folder that isn't there" with scenarios {
+  with_column_to_fix(() => {
+    expect run_command("79.57 missing --fix 2 --save fixed.txt")
+      == refusal("\"missing\": no such file or folder")
+    expect run_command("79.57 --fix 2 --save fixed.txt", input: off_by_8_10 + "rent")
+      == refusal("line 6: expected one amount, such as 1,204.50 or -8.10")
+    expect run_command("79.57 receipts.txt --fix 2 --save nowhere/fixed.txt")
+      == refusal("can't save the copy: \"nowhere/fixed.txt\": no such file or folder")
+    expect read_file("fixed.txt") is none
+  })
+}
+
+test "the column's own file is never replaced, though a copy of it may be" with scenarios {
+  with_column_to_fix(() => {
+    for out in ["receipts.txt", "./receipts.txt"] {
+      expect run_command("79.57 receipts.txt --fix 2 --save {out}") == refusal(
+        "can't save the copy: \"{out}\" is the column's own file, which is never changed"
+      )
+    }
+
+    expect run_command("79.57 --fix 2 --save receipts.txt", input: off_by_8_10) == refusal(
+      "can't save the copy: \"receipts.txt\" holds just what was piped in, so it may be the original"
+    )
+
+    write_file("fixed.txt", off_by_8_10)
+    expect run_command(fix_line_2).exit_code == 0
+    expect read_file("fixed.txt") == with_line_2_fixed
+    expect run_command("79.57 --fix 5 --save fixed.txt", input: off_by_8_10).exit_code == 0
   })
 }

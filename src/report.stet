@@ -239,6 +239,12 @@ fn single_line(column: Column, is_wide: Bool, single: Single) -> Text {
   "  {correction(column, single.row, single.right, single.kinds, single.original)}\n"
 }
 
+// What's printed in place of the report, once a copy has been saved under this name.
+pub fn saved_line(name: Str, column: Column, single: Single) -> Text {
+  slip = correction(column, single.row, single.right, single.kinds, single.original)
+  "Saved {name} with {slip}\n"
+}
+
 fn chain_line(column: Column, chain: Chain) -> Text {
   proved require search.is_real_chain(column, chain)
   proved require search.both_balance(column, chain.first, chain.second)

@@ -44,5 +44,30 @@ fi
 expect_exit 0 "$PROGRAM" --help
 expect_text out usage
 expect_text out --wide
+expect_text out '--fix LINE'
+expect_text out '--save OUT'
+
+# A copy is saved from a file, a redirection or a pipe.
+printf '12.50\n10.95\n240.00\n' > right
+for command in '"$@" receipts' '"$@" < receipts' 'cat receipts | "$@"' \
+    'cat receipts | "$@" /dev/stdin'; do
+  echo old > fixed
+  expect_exit 0 sh -c "$command" sh "$PROGRAM" 263.45 --fix 2 --save fixed
+  expect_text out 'Saved fixed with line 2: 19.05 -> 10.95 (swapped pair)'
+  cmp fixed right
+done
+
+# It never replaces the original, by any name.
+ln -s receipts soft
+ln receipts hard
+for name in receipts "$PWD/receipts" soft hard; do
+  for command in '"$@" receipts' '"$@" soft' '"$@" < receipts' '"$@" /dev/stdin < receipts' \
+      'cat receipts | "$@"'; do
+    expect_exit 2 sh -c "$command" sh "$PROGRAM" 263.45 --fix 2 --save "$name"
+    expect_text err "can't save the copy"
+    test ! -s out
+    cmp "$name" original
+  done
+done
 
 cmp receipts original

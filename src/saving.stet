@@ -1,0 +1,38 @@
+// Reads a column's text, and saves a copy anywhere but over the original.
+import io
+
+// All of the input. `file` is none if it didn't come straight from one, as with a pipe.
+pub type Original { pub readonly text: List<u8>, file: io.Stat? }
+
+pub type SaveError = is_original(Text) | may_be_original(Text)
+
+pub SaveError is Shown {
+  fn text(self) -> Text {
+    match self {
+      :is_original(name) => "\"{name}\" is the column's own file, which is never changed"
+      :may_be_original(name) => "\"{name}\" holds just what was piped in, so it may be the original"
+    }
+  }
+}
+
+// Reads standard input if there's no path.
+pub fn read_original(path: Path?) -> Original fails io.Error {
+  opened: io.File? = if path is some(name) { io.open(name) } else { io.open_stdin() }
+  file = opened else return Original { text: io.read_stdin(), file: none }
+  stat = file.stat()
+  Original { text: file.read_all(), file: if stat.kind is :file { stat } else { none } }
+}
+
+pub fn save_copy(original: Original, out: Path, text: [u8]) fails SaveError | io.Error {
+  if io.stat(out) is some(existing) { original.protect(out, existing) }
+  io.save(out, text)
+}
+
+// Fails if the file that's at `out` is the original, by any name, or can't be told from it.
+fn Original.protect(self, out: Path, existing: io.Stat) fails SaveError | io.Error {
+  if @file is some(own) {
+    if own.is_same_file(existing) { fail SaveError.is_original(out.display()) }
+  } else if existing.size == @text.size and io.read(out) == @text {
+    fail SaveError.may_be_original(out.display())
+  }
+}
