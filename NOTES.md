@@ -49,4 +49,7 @@
 - If the total is right, nothing is suggested, even with `--wide`, though two slips might cancel out.
 - A saved copy keeps the column's byte-order mark, if it has one.
 - `--fix 0` or a negative LINE is a line that isn't there, and exits with 1.
-- If OUT is a symbolic link, the file that it leads to is replaced. OUT can't be `-` or a pipe.
+- If OUT is a symbolic link, the file that it leads to is replaced. OUT can't be `-`, a pipe, or a
+  device other than /dev/null.
+- If a failure may have come after OUT was replaced, the exit code is 101, to keep rule 9. That's so
+  if the disk fails at the last moment, or if the `Saved` line can't be printed.

@@ -58,7 +58,8 @@ fn save_fixed(options: Options, line: Int, out: cli.File) -> u8 {
 
   mended = found else return report_error(1, "no single slip fits line {line}")
   saving.save_copy(original, out.path(), mended.text) catch e {
-    return report_error(2, "can't save the copy: {e}")
+    exit_code: u8 = if e is saving.SaveError(:may_be_saved(_)) { 101 } else { 2 }
+    return report_error(exit_code, "can't save the copy: {e}")
   }
 
   io.write_stdout(report.saved_line(out.text(), mended.column, mended.single)) catch e {

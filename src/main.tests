@@ -467,3 +467,38 @@ test "the column's own file is never replaced, though a copy of it may be" with 
     expect run_command("79.57 --fix 5 --save fixed.txt", input: off_by_8_10).exit_code == 0
   })
 }
+
+test "a full disk leaves OUT as it was" with scenarios {
+  with_column_to_fix(() => {
+    write_file("fixed.txt", "old")
+    scenarios.main_host().edit_disk(disk => { disk.free_bytes = 10 })
+    expect run_command(fix_line_2)
+      == refusal("can't save the copy: \"fixed.txt\": the disk is full")
+    expect read_file("fixed.txt") == "old"
+  })
+}
+
+test "a sync that fails exits with 2 before OUT is replaced, and with 101 after" with scenarios {
+  (good_syncs, exit_code, left) = each((0, 2, "old"), (1, 101, with_line_2_fixed))
+  with_column_to_fix(() => {
+    write_file("fixed.txt", "old")
+    scenarios.main_host().edit_disk(disk => { disk.syncs_before_failure = good_syncs })
+    result = run_command(fix_line_2)
+    expect result.exit_code == exit_code and result.stdout == ""
+    expect read_file("fixed.txt") == left
+  })
+}
+
+test "a kill, a power cut or a failing disk never leaves OUT half written" with scenarios {
+  is_replacing = each(false, true)
+  with_column_to_fix(() => {
+    if is_replacing { write_file("fixed.txt", "old") }
+    scenarios.check_all_or_nothing(fix_line_2)
+  })
+}
+
+test "two runs that save to one name at once leave one of their copies" with scenarios {
+  with_column_to_fix(() => {
+    scenarios.check_concurrent(fix_line_2, "79.57 receipts.txt --fix 5 --save fixed.txt")
+  })
+}

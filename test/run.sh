@@ -57,6 +57,19 @@ for command in '"$@" receipts' '"$@" < receipts' 'cat receipts | "$@"' \
   cmp fixed right
 done
 
+for name in nowhere/fixed . /dev/stdout; do
+  expect_exit 2 "$PROGRAM" 263.45 receipts --fix 2 --save "$name"
+  test ! -s out
+done
+test ! -e nowhere
+
+# Once OUT has been replaced, the exit code can't be 1 or 2.
+if [ -c /dev/full ]; then
+  expect_exit 101 sh -c '"$0" 263.45 receipts --fix 2 --save unannounced > /dev/full' "$PROGRAM"
+  expect_text err 'the copy was saved'
+  cmp unannounced right
+fi
+
 # It never replaces the original, by any name.
 ln -s receipts soft
 ln receipts hard
