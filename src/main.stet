@@ -62,7 +62,8 @@ fn save_fixed(options: Options, line: Int, out: cli.File) -> u8 {
     return report_error(exit_code, "can't save the copy: {e}")
   }
 
-  io.write_stdout(report.saved_line(out.text(), mended.column, mended.single)) catch e {
+  saved = report.saved_line(out.text(), mended.column, mended.single)
+  io.write_stdout(system.raw_name_bytes(saved)) catch e {
     return report_error(101, "the copy was saved, but the output is incomplete: {e}")
   }
 

@@ -74,6 +74,10 @@ grep -qF '(dropped digit)' out
 check_suggestions
 check_counts
 
+"$PROGRAM" "$total" column --wide --fix 1000000 --save fixed > out
+sed '$s/19.05/10.95/' column | cmp - fixed
+"$PROGRAM" "$total" fixed | grep -qF 'as expected'
+
 # Any of a million equal amounts may have a swap, and any other that still has an original may be a
 # repeat. That's 999,998 pairs for each line.
 awk 'BEGIN { for (row = 0; row < 1000000; row++) print "54.20" }' > column

@@ -57,6 +57,11 @@ for command in '"$@" receipts' '"$@" < receipts' 'cat receipts | "$@"' \
   cmp fixed right
 done
 
+# OUT is printed as it was given, even if that isn't UTF-8.
+name=$(printf 'M\344rz')
+expect_exit 0 "$PROGRAM" 263.45 receipts --fix 2 --save "$name"
+printf 'Saved %s with line 2: 19.05 -> 10.95 (swapped pair)\n' "$name" | cmp - out
+
 for name in nowhere/fixed . /dev/stdout; do
   expect_exit 2 "$PROGRAM" 263.45 receipts --fix 2 --save "$name"
   test ! -s out
