@@ -129,6 +129,7 @@ pub fn Typed.with_decimals(self, decimals: DigitCount) -> Amount? {
 pub fn format(value: i128, decimals: DigitCount) -> Text {
   require decimals > 0, value > i128.min_value()
   claim units_of(result) == value and decimals_of(result) == decimals
+  claim notation.is_printed(result)
 
   digits = value.abs().text().pad_start(decimals + 1, '0')
   proof padding_keeps_value(value.abs(), decimals + 1)
@@ -138,6 +139,7 @@ pub fn format(value: i128, decimals: DigitCount) -> Text {
   for at in 0..point {
     invariant digits_in(out) == digits.bytes[..at]
     invariant has_minus(out) == (value < 0) and not out.bytes.has('.')
+    invariant out.is_empty() or notation.is_printed(out)
 
     if at > 0 and (point - at) % 3 == 0 { out.push(',') }
     out.push(digits[at])

@@ -55,6 +55,22 @@ pub spec fn means(text: [u8], units: Int, decimals: Int) -> Bool {
   decimals >= decimals_of(text) and units == units_of(text) * pow10(decimals - decimals_of(text))
 }
 
+// The amount in units of the last of that many decimal places. A blank line counts as zero.
+pub spec fn value_of(text: [u8], decimals: Int) -> Int {
+  units_of(text) * pow10(decimals - decimals_of(text))
+}
+
+// Whether the amounts on these lines add up to exactly the total, with no more places than that.
+pub spec fn adds_up(lines: [[u8]], total: [u8], decimals: Int) -> Bool {
+  means(total, lines.sum(line => value_of(line, decimals)), decimals)
+    and every line in lines { decimals_of(line) <= decimals }
+}
+
+// Whether it has only the characters that an amount is printed with.
+pub spec fn is_printed(text: [u8]) -> Bool {
+  text.size > 0 and every byte in text { byte is '0'..='9' | ',' | '.' | '-' }
+}
+
 pub spec fn has_minus(text: [u8]) -> Bool { text.has('-') or text.has('(') }
 pub spec fn number_in(text: [u8]) -> Int { value_of_digits(digits_in(text), 10) }
 pub spec fn digits_in(text: [u8]) -> [u8] { text.filter(byte => '0' <= byte <= '9') }

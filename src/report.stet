@@ -241,6 +241,9 @@ fn single_line(column: Column, is_wide: Bool, single: Single) -> Text {
 
 // What's printed in place of the report, once a copy has been saved under this name.
 pub fn saved_line(name: Str, column: Column, single: Single) -> Text {
+  require single.row < column.entries.size, single.right > i128.min_value()
+  require (single.original else single.row) <= single.row
+
   slip = correction(column, single.row, single.right, single.kinds, single.original)
   "Saved {name} with {slip}\n"
 }

@@ -162,8 +162,20 @@ pub fn singles(column: Column, is_wide: Bool) -> List<Single> {
   found
 }
 
+pub spec fn has_single_at(column: Column, is_wide: Bool, line: Int) -> Bool {
+  any row in 0..column.entries.size {
+    column.entries[row].line == line
+      and any right: i128 { fits_as_single(column, is_wide, row, right) }
+  }
+}
+
 // Returns the single slip that's listed for this line of the input. No line has more than one.
 pub fn single_at(column: Column, is_wide: Bool, line: Int) -> Single? {
+  claim (result is not none) == has_single_at(column, is_wide, line)
+  claim if result is some(single) {
+    single.explains(column, is_wide) and column.entries[single.row].line == line
+  }
+
   for single in singles(column, is_wide) {
     if column.entries[single.row].line == line { return single }
   }

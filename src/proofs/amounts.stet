@@ -1,7 +1,7 @@
 // What the proofs of reading and writing an amount need along the way.
 part of amounts
 
-proof fn spaces_are_ignored(text: [u8]) {
+pub proof fn spaces_are_ignored(text: [u8]) {
   claim digits_in(text.trim()) == digits_in(text) and decimals_of(text.trim()) == decimals_of(text)
   claim has_minus(text.trim()) == has_minus(text)
 

@@ -1,0 +1,118 @@
+// What the proofs about a corrected copy need along the way.
+part of mending
+
+// Joining the lines again, with one amount changed, gives a text that has just those lines.
+proof fn copy_reads_back(copied: [u8], text: [u8], line: Int, amount: [u8]) {
+  require 1 <= line <= lines_of(text).size, notation.is_printed(amount)
+
+  spec corrected = between_spaces(lines_of(text)[line - 1], amount)
+  spec lines = lines_of(text).with_item_at(line - 1, corrected)
+
+  require copied == text[..mark_size(text)] + lines.join("\n")
+
+  claim differs_only_in(copied, text, line, amount)
+
+  lines_have_no_breaks(text[mark_size(text)..])
+  only_the_amount_counts(lines_of(text)[line - 1], amount)
+  joined_lines_split(lines)
+  mark_is_on_first_line(text)
+  mark_is_on_first_line(copied)
+  prove mark_size(copied) == mark_size(text)
+  prove copied[mark_size(copied)..] == lines.join("\n")
+}
+
+proof fn lines_have_no_breaks(text: [u8]) {
+  decreases text.size
+  claim every line in text.parts('\n') { not line.has('\n') }
+
+  end = text.find_or_end('\n')
+  if end < text.size { lines_have_no_breaks(text[end + 1..]) }
+}
+
+proof fn joined_lines_split(lines: [[u8]]) {
+  require lines.size > 0, every line in lines { not line.has('\n') }
+  decreases lines.size
+  claim lines.join("\n").parts('\n') == lines
+
+  last = lines.size - 1
+  parts_one(lines[last], '\n')
+  if last > 0 {
+    joined_lines_split(lines[..last])
+    parts_join(lines[..last].join("\n"), '\n', lines[last])
+  }
+}
+
+proof fn mark_is_on_first_line(text: [u8]) {
+  claim mark_size(text.parts('\n')[0]) == mark_size(text)
+}
+
+proof fn only_the_amount_counts(line: [u8], amount: [u8]) {
+  require notation.is_printed(amount)
+
+  spec corrected = between_spaces(line, amount)
+  claim corrected.trim() == amount and mark_size(corrected) == 0
+  claim line.has('\n') or not corrected.has('\n')
+
+  start = spaces_from(line, 0)
+  end = spaces_back(line, start, line.size)
+  prove every at in 0..line.size { start <= at < end or line[at].is_space() }
+  prove every at in 0..corrected.size {
+    corrected[at].is_space() != (start <= at < start + amount.size)
+  }
+
+  prove spaces_from(corrected, 0) == start
+  prove spaces_back(corrected, start, corrected.size) == start + amount.size
+}
+
+proof fn copy_adds_up(column: Column, row: Int, amount: [u8]) {
+  require search.balances_with(column, row, notation.units_of(amount))
+  require notation.is_printed(amount), notation.decimals_of(amount) == column.decimals
+
+  spec at = column.entries[row].line - 1
+  spec corrected = between_spaces(column.source.lines[at], amount)
+  claim notation.adds_up(
+    column.source.lines.with_item_at(at, corrected),
+    column.source.total,
+    column.decimals,
+  )
+
+  only_the_amount_counts(column.source.lines[at], amount)
+  amounts.spaces_are_ignored(corrected)
+  lines_add_up(column, column.source.lines.size, column.entries.size)
+  lines = column.source.lines
+  typed = search.value_at(column, row)
+  right = notation.units_of(amount)
+  prove notation.value_of(corrected, column.decimals) == right
+  prove notation.value_of(lines[at], column.decimals) == typed
+  prove column.expected == column.total - typed + right
+  prove lines.sum(line => notation.value_of(line, column.decimals)) == column.total
+  prove lines.with_item_at(at, corrected).sum(line => notation.value_of(line, column.decimals))
+    == column.expected
+}
+
+// The first `count` lines add up to the same as the entries that were read from them.
+proof fn lines_add_up(column: Column, count: Int, rows: Int) {
+  require 0 <= count <= column.source.lines.size, 0 <= rows <= column.entries.size
+  require every row, entry in column.entries { (row < rows) == (entry.line <= count) }
+  decreases count
+  claim column.source.lines[..count].sum(line => notation.value_of(line, column.decimals))
+    == column.entries[..rows].sum(entry => entry.amount.value())
+  claim every at in 0..count {
+    notation.decimals_of(column.source.lines[at]) <= column.decimals
+  }
+
+  if count == 0 { return }
+  if rows > 0 and column.entries[rows - 1].line == count {
+    lines_add_up(column, count - 1, rows - 1)
+  } else {
+    blank_is_zero(column.source.lines[count - 1])
+    lines_add_up(column, count - 1, rows)
+  }
+}
+
+proof fn blank_is_zero(line: [u8]) {
+  require line.trim().is_empty()
+  claim notation.units_of(line) == 0 and notation.decimals_of(line) == 0
+
+  amounts.spaces_are_ignored(line)
+}
