@@ -6,11 +6,14 @@ import io
 import system
 import ./columns { Column }
 import ./mending
+import ./notation
 import ./report
 import ./saving
 
 // No file is ever created, changed or removed, except by saving a copy.
-claim never uses files except [files.read, saving.save_copy]
+claim never uses files except [files.read, saving.replace_whole]
+claim never uses saving.replace_whole except [saving.save_copy]
+claim never uses saving.save_copy except [save_fixed]
 
 // Finds the typing slips that would explain why a column of amounts misses its expected total.
 data Options {
@@ -51,6 +54,24 @@ fn report_error(exit_code: u8, message: Str) -> u8 {
 
 // Saves a copy of the column with that line's slip put right, and returns the exit code.
 fn save_fixed(options: Options, line: Int, out: cli.File) -> u8 {
+  // What's saved is the text that was read, with just that slip put right, and it adds up.
+  claim before saving.save_copy(original, path, text) {
+    path == out.path()
+      and (last saving.read_original returned read and identical(read, original))
+      and any mending.mend(_, _, _, _) returned found {
+        found is some(mended)
+          and text == mended.text
+          and mended.is_of(original.text, options.total, line, options.wide)
+          and notation.adds_up(mending.lines_of(text), options.total, mended.column.decimals)
+      }
+  }
+
+  claim if result == 0 { saving.replace_whole returned _ }
+  claim if result == 1 { saving.save_copy never called }
+  claim if result is 1 | 2 {
+    not (saving.replace_whole returned _) and io.write_stdout never called
+  }
+
   original = saving.read_original(options.file?.path()) catch e { return report_error(2, "{e}") }
   found = mending.mend(original.text, options.total, line, options.wide) catch e {
     return report_error(2, "{e}")
@@ -90,6 +111,16 @@ fn main() -> u8 {
   claim before report.write(column, is_wide, max_pairs, _) {
     any cli.read<Options>(_, _, _, _, _) returned asked {
       column.source.total == asked.total and is_wide == asked.wide and max_pairs == asked.pairs
+    }
+  }
+
+  // A copy is only made if the command line asks for one, and as it asks.
+  claim before save_fixed(options, line, out) {
+    any cli.read<Options>(_, _, _, _, _) returned asked {
+      identical(options, asked)
+        and asked.fix == line
+        and asked.save is some(file)
+        and identical(file, out)
     }
   }
 

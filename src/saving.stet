@@ -26,6 +26,18 @@ pub fn read_original(path: Path?) -> Original fails io.Error {
 
 // Unless it fails with :may_be_saved, a failure leaves `out` as it was.
 pub fn save_copy(original: Original, out: Path, text: [u8]) fails SaveError | io.Error {
+  claim before replace_whole(path, saved) { path == out and saved == text }
+
+  // A file that's found to be the one that the column came from is never replaced.
+  claim before replace_whole(_, _) {
+    any io.stat(path) returned found {
+      path == out
+        and not (found is some(stat)
+          and original.file is some(own)
+          and (own.device, own.inode) == (stat.device, stat.inode))
+    }
+  }
+
   existing = io.stat(out)
   if existing is some(stat) { original.protect(out, stat) }
   replace_whole(out, text) catch cause {
