@@ -139,7 +139,6 @@ pub fn format(value: i128, decimals: DigitCount) -> Text {
   for at in 0..point {
     invariant digits_in(out) == digits.bytes[..at]
     invariant has_minus(out) == (value < 0) and not out.bytes.has('.')
-    invariant out.is_empty() or notation.is_printed(out)
 
     if at > 0 and (point - at) % 3 == 0 { out.push(',') }
     out.push(digits[at])

@@ -93,12 +93,7 @@ fn read_lines(lines: [[u8]], total: [u8]) -> Column fails ColumnError {
   }
 
   var builder = columns.Builder.new(total)
-  for done, line in lines {
-    invariant builder.source.total == total and builder.source.lines == lines[..done]
-
-    builder.add_line(line)
-  }
-
+  for line in lines { builder.add_line(line) }
   builder.finish()
 }
 

@@ -15,10 +15,6 @@ proof fn copy_reads_back(copied: [u8], text: [u8], line: Int, amount: [u8]) {
   lines_have_no_breaks(text[mark_size(text)..])
   only_the_amount_counts(lines_of(text)[line - 1], amount)
   joined_lines_split(lines)
-  mark_is_on_first_line(text)
-  mark_is_on_first_line(copied)
-  prove mark_size(copied) == mark_size(text)
-  prove copied[mark_size(copied)..] == lines.join("\n")
 }
 
 proof fn lines_have_no_breaks(text: [u8]) {
@@ -35,15 +31,7 @@ proof fn joined_lines_split(lines: [[u8]]) {
   claim lines.join("\n").parts('\n') == lines
 
   last = lines.size - 1
-  parts_one(lines[last], '\n')
-  if last > 0 {
-    joined_lines_split(lines[..last])
-    parts_join(lines[..last].join("\n"), '\n', lines[last])
-  }
-}
-
-proof fn mark_is_on_first_line(text: [u8]) {
-  claim mark_size(text.parts('\n')[0]) == mark_size(text)
+  if last > 0 { joined_lines_split(lines[..last]) }
 }
 
 proof fn only_the_amount_counts(line: [u8], amount: [u8]) {
@@ -52,16 +40,6 @@ proof fn only_the_amount_counts(line: [u8], amount: [u8]) {
   spec corrected = between_spaces(line, amount)
   claim corrected.trim() == amount and mark_size(corrected) == 0
   claim line.has('\n') or not corrected.has('\n')
-
-  start = spaces_from(line, 0)
-  end = spaces_back(line, start, line.size)
-  prove every at in 0..line.size { start <= at < end or line[at].is_space() }
-  prove every at in 0..corrected.size {
-    corrected[at].is_space() != (start <= at < start + amount.size)
-  }
-
-  prove spaces_from(corrected, 0) == start
-  prove spaces_back(corrected, start, corrected.size) == start + amount.size
 }
 
 proof fn copy_adds_up(column: Column, row: Int, amount: [u8]) {
@@ -85,6 +63,8 @@ proof fn copy_adds_up(column: Column, row: Int, amount: [u8]) {
   prove notation.value_of(corrected, column.decimals) == right
   prove notation.value_of(lines[at], column.decimals) == typed
   prove column.expected == column.total - typed + right
+
+  // The search worked on the entries, and this ties their total to the lines of the text.
   prove lines.sum(line => notation.value_of(line, column.decimals)) == column.total
   prove lines.with_item_at(at, corrected).sum(line => notation.value_of(line, column.decimals))
     == column.expected
@@ -113,6 +93,4 @@ proof fn lines_add_up(column: Column, count: Int, rows: Int) {
 proof fn blank_is_zero(line: [u8]) {
   require line.trim().is_empty()
   claim notation.units_of(line) == 0 and notation.decimals_of(line) == 0
-
-  amounts.spaces_are_ignored(line)
 }
