@@ -68,6 +68,29 @@ closed pipe.
 - The missing amount is the expected total minus the column's, in case a receipt was left out. It
   isn't counted as an explanation, and doesn't affect the exit code.
 
+## Saving a corrected copy
+
+Once a receipt confirms a single slip, `--fix LINE --save OUT` saves a copy of the column with that
+slip put right, and prints one line in place of the report.
+
+    $ slipped 79.57 receipts.txt --fix 2 --save fixed.txt
+    Saved fixed.txt with line 2: 19.05 -> 10.95 (swapped pair)
+
+- LINE must have a single slip that the report would list, so add `--wide` if that's what found it.
+  Pairs are never applied, and `--pairs` makes no difference.
+- The amount becomes its correction as the report prints it, which is 0.00 for a repeat. All else is
+  copied byte for byte, including spaces, blank lines and line endings.
+- An OUT that's already there is replaced, and is never left half written.
+- OUT can't be the column's own file, by any name. A pipe hides which file that is, so there OUT is
+  refused only if it holds exactly what was piped in. Give FILE or `< FILE` to be sure.
+
+| Exit code | Meaning | OUT is |
+|-|-|-|
+| 0 | The copy was saved | the copy |
+| 1 | No single slip fits that line, or the total is already right | as it was |
+| 2 | One option lacks the other, the input can't be read, or the copy can't be saved | as it was |
+| 101 | The disk failed when OUT may have been replaced, or the line couldn't be printed | as it was, or the copy |
+
 ## How it works
 
 An amount is sixteen packed decimal digits in a 64-bit word (src/packed.stet), so undoing a slip is
@@ -79,7 +102,8 @@ that's too long to pack is tested as a plain number, as are wrong and dropped di
 
 For 2,000 amounts it printed all 63,193 pairs in 0.03 s. With `--pairs 10`, 100,000 amounts took
 0.3 s and 62 MB, and a million took 3.7 s and 600 MB. With `--wide` too, a million took 4.4 s and
-620 MB, or 2.5 s and 670 MB if they were all equal, or 6 s if they all had 16 digits.
+620 MB, or 2.5 s and 670 MB if they were all equal, or 6 s if they all had 16 digits. Saving a
+copy of a million took 0.3 s and 70 MB, or 0.6 s and 80 MB with `--wide`.
 
 ## What's proved
 These hold for every input, with or without `--wide`. src/typing.stet says what a slip is, the top of
@@ -106,22 +130,34 @@ take those definitions as right, along with Stet's own library.
   amount, each with the right digits, sign and point.
 - **If a report exits with 0 or 1,** it was finished, and the code is 1 just if the total is wrong
   and none of those slips or pairs fits.
-- **Your amounts are never changed.** The program only reads files. The limits in package.stet
-  enforce that as it runs, too.
+- **A saved copy adds up to exactly the expected total,** and differs from the text that was read in
+  just the amount on LINE, which becomes a single slip's correction. Once the column has been read,
+  any single slip that fits that line is found.
+- **No file but OUT is written,** and none at all without `--fix` and `--save`. The limits in
+  package.stet enforce that as it runs, too. An OUT that's found to be the file that was read is
+  never replaced. Working out which file was read is only tested.
+- **`--fix` exits with 0 only once the copy is saved,** and never with 1 or 2 after a save that
+  succeeded. With 1, it hasn't tried to save. What a failed save leaves is only tested.
 - **It never panics,** though it can still run out of memory.
 
 The proofs start at `Builder.add_line` in src/columns.stet, which is given each line of the input.
 They stop at `print` in src/report.stet, which passes each line of the report on to standard output.
+For a copy, they start at the bytes that `read_original` in src/saving.stet returns, and stop at
+those that its `replace_whole` is given.
 
 ## What's only tested
 Tests compare whole reports with those of a plain model, which mistypes amounts as text
 (src/model.tests), for any digits and 2 to 16 decimal places. That checks the definitions above
 from another side. Only tests cover:
 
-- Reading the command line, splitting the input into lines, and the output reaching the terminal.
+- Reading the command line, splitting a report's input into lines, and the output reaching the
+  terminal.
 - The summary, the counts in the headings, the line about a missing amount, the wording of errors,
   and when it exits with a code other than 0 or 1.
 - The words that name the kinds of slip, and where the commas go in a printed amount.
 - That nothing else is printed, that no pair is listed twice, and the order within each section.
 - Which pairs `--pairs N` lists, and which first step is shown for two slips in one amount.
+- The `Saved` line, and recognizing the column's own file behind a link, a redirection or a pipe.
+- That OUT is whole after a kill, a power cut or a failing disk, and is as it was if a failed save
+  exits with 2. Those faults are simulated.
 - That it finishes in good time. test/large.sh runs it on a million amounts.
