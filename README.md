@@ -113,8 +113,8 @@ take those definitions as right, along with Stet's own library.
 - **Amounts are read exactly.** Each line that isn't blank becomes one amount, with its line number
   and the value that was written, even after padding to more decimal places. So does the total. An
   amount is refused only if it isn't well formed, or has too many digits at the column's places.
-  The refusal is for the right line, and if another amount's decimal places are the cause, it has
-  that line too.
+  The right line is blamed, along with any other whose decimal places are the cause. Putting those
+  line numbers into the message is only tested.
 - **Every suggestion makes the total exactly right,** whether it's a single slip or a pair.
 - **Every suggestion is a real slip,** or two of them, and carries just the kinds that it could be.
 - **No single slip that fits is left out** of a report that finishes, despite the pruning by
@@ -128,16 +128,20 @@ take those definitions as right, along with Stet's own library.
 - **Single slips come first.** No pair is printed until they all have been.
 - **A suggestion's line of text** has its line number, the amount that was read and the corrected
   amount, each with the right digits, sign and point.
-- **If a report exits with 0 or 1,** it was finished, and the code is 1 just if the total is wrong
-  and none of those slips or pairs fits.
-- **A saved copy adds up to exactly the expected total,** and differs from the text that was read in
-  just the amount on LINE, which becomes a single slip's correction. Once the column has been read,
-  any single slip that fits that line is found.
-- **No file but OUT is written,** and none at all without `--fix` and `--save`. The limits in
-  package.stet enforce that as it runs, too. An OUT that's found to be the file that was read is
-  never replaced. Working out which file was read is only tested.
-- **`--fix` exits with 0 only once the copy is saved,** and never with 1 or 2 after a save that
-  succeeded. With 1, it hasn't tried to save. What a failed save leaves is only tested.
+- **A report's exit code can be trusted, once the column has been read.** With 0 or 1, the report
+  was finished. Of those two, it's 1 just if the total is wrong and no slip or pair fits.
+- **A saved copy adds up to exactly the expected total.** It differs from the text that was read in
+  just the amount on LINE, which becomes a single slip's correction. If that has more than 16 digits,
+  `slipped` can't read the copy back.
+- **`--fix` finds any single slip that fits LINE,** once the column has been read. That it then goes
+  on to save the copy is only tested.
+- **No file but OUT is saved,** and none at all without `--fix` and `--save`. The copy is first
+  written to a hidden file beside OUT, which a crash may leave behind.
+- **The column's own file is never replaced, if it's recognized.** Recognizing it is only tested, and
+  can fail if just part of the file reaches standard input, as when a heading is skipped (REVIEWS.md).
+- **The step that saves a copy gives a true exit code.** It gives 0 only once the copy is saved, 1
+  only if it hasn't tried to save, and never 2 after a save that succeeded. That the command exits
+  with that code is only tested.
 - **It never panics,** though it can still run out of memory.
 
 The proofs start at `Builder.add_line` in src/columns.stet, which is given each line of the input.
@@ -148,16 +152,16 @@ those that its `replace_whole` is given.
 ## What's only tested
 Tests compare whole reports with those of a plain model, which mistypes amounts as text
 (src/model.tests), for any digits and 2 to 16 decimal places. That checks the definitions above
-from another side. Only tests cover:
+from another side. Besides the gaps named above, only tests cover:
 
 - Reading the command line, splitting a report's input into lines, and the output reaching the
   terminal.
 - The summary, the counts in the headings, the line about a missing amount, the wording of errors,
-  and when it exits with a code other than 0 or 1.
+  and the exit code after an error, such as 2 for input that can't be read.
 - The words that name the kinds of slip, and where the commas go in a printed amount.
 - That nothing else is printed, that no pair is listed twice, and the order within each section.
 - Which pairs `--pairs N` lists, and which first step is shown for two slips in one amount.
-- The `Saved` line, and recognizing the column's own file behind a link, a redirection or a pipe.
+- The `Saved` line.
 - That OUT is whole after a kill, a power cut or a failing disk, and is as it was if a failed save
   exits with 2. Those faults are simulated.
 - That it finishes in good time. test/large.sh runs it on a million amounts.
