@@ -502,3 +502,34 @@ test "two runs that save to one name at once leave one of their copies" with sce
     scenarios.check_concurrent(fix_line_2, "79.57 receipts.txt --fix 5 --save fixed.txt")
   })
 }
+
+fn already_there(out: Str) -> CommandResult {
+  refusal(
+    "can't save the copy: \"{out}\" is already there, and is only replaced if FILE is an ordinary"
+      + " file. Choose a new name"
+  )
+}
+
+test "a ledger isn't replaced by the column that was cut from it" with scenarios {
+  with_tool(() => {
+    ledger = "Rent,12.50\nFuel,19.05\n"
+    write_file("ledger.csv", ledger)
+    expect run_command("23.45 --fix 2 --save ledger.csv", input: "12.50\n19.05\n")
+      == already_there("ledger.csv")
+    expect read_file("ledger.csv") == ledger
+  })
+}
+
+test "part of a file can be fixed under a new name, but not in that file" with scenarios {
+  with_column_to_fix(() => {
+    tail = "19.05\n-2.13\n54.20\n4.05\n"
+    expect run_command("67.07 --fix 1 --save receipts.txt", input: tail)
+      == already_there("receipts.txt")
+    expect run_command("87.67 receipts.txt")
+      == CommandResult { stdout: "The total of 5 amounts is 87.67, as expected.\n" }
+    expect run_command("67.07 --fix 1 --save fixed.txt", input: tail)
+      == CommandResult { stdout: "Saved fixed.txt with line 1: 19.05 -> 10.95 (swapped pair)\n" }
+    expect run_command("67.07 --fix 2 --save fixed.txt", input: tail)
+      == CommandResult { exit_code: 1, stderr: "slipped: no single slip fits line 2\n" }
+  })
+}

@@ -88,4 +88,11 @@ for name in receipts "$PWD/receipts" soft hard; do
   done
 done
 
+# Nor does it replace a file whose heading the shell has skipped.
+{ echo Amount; cat receipts; } > headed
+cp headed headed.before
+{ read -r heading; expect_exit 2 "$PROGRAM" 263.45 --fix 2 --save headed; } < headed
+expect_text err 'already there'
+cmp headed headed.before
+
 cmp receipts original
