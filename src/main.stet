@@ -66,6 +66,15 @@ fn save_fixed(options: Options, line: Int, out: cli.File) -> u8 {
       }
   }
 
+  // No file is replaced unless FILE was given, and is an ordinary file.
+  claim before saving.replace_whole(path, _) {
+    (options.file?.path() is not none
+        and last saving.read_original(file) returned read
+        and file == options.file?.path()
+        and read.is_from_file())
+      or (last io.stat(seen) returned some(stat) and seen == path and stat.kind is not :file)
+  }
+
   claim if result == 0 { saving.replace_whole returned _ }
   claim if result == 1 { saving.save_copy never called }
   claim if result is 1 | 2 {

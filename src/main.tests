@@ -1,4 +1,5 @@
 // These tests run the real main on a simulated machine.
+import sim
 import server/scenarios { CommandResult, read_file, run_command, start_command, write_file }
 import ./amounts
 import ./model { WideSample }
@@ -531,5 +532,48 @@ test "part of a file can be fixed under a new name, but not in that file" with s
       == CommandResult { stdout: "Saved fixed.txt with line 1: 19.05 -> 10.95 (swapped pair)\n" }
     expect run_command("67.07 --fix 2 --save fixed.txt", input: tail)
       == CommandResult { exit_code: 1, stderr: "slipped: no single slip fits line 2\n" }
+  })
+}
+
+const max_file_operations = 40
+
+// Runs the command, while another program acts just before one of its file operations, or not at
+// all. The test is run for each of them. Returns the result, and whether that program acted.
+fn run_beside(command: Str, input: Str, other_program: concurrent fn()) -> (CommandResult, Bool) {
+  operation = each(1..=max_file_operations)
+  (result, acted) = sim.pause_at_file_operation(
+    operation,
+    1m,
+    () => run_command(command, input: input),
+    _ => other_program(),
+  )
+
+  if operation == max_file_operations { expect acted is none }
+  (result, acted is not none)
+}
+
+test "standard input replaces no file, whatever it holds" (held: List<u8>) with scenarios {
+  with_tool(() => {
+    write_file("fixed.txt", held)
+    expect run_command("79.57 --fix 2 --save fixed.txt", input: off_by_8_10)
+      == already_there("fixed.txt")
+    expect scenarios.read_file_bytes("fixed.txt") == held
+  })
+}
+
+test "nor one that another program makes during the run" with scenarios {
+  with_tool(() => {
+    (result, _) = run_beside("79.57 --fix 2 --save fixed.txt", off_by_8_10, () => {
+      if read_file("fixed.txt") is none {
+        write_file("fixed.txt", "theirs")
+        write_file("was_first", "")
+      }
+    })
+
+    if read_file("was_first") is none {
+      expect result.exit_code == 0 and read_file("fixed.txt") == with_line_2_fixed
+    } else {
+      expect read_file("fixed.txt") == "theirs" and result == already_there("fixed.txt")
+    }
   })
 }

@@ -4,6 +4,8 @@ import io
 // All of the input. `file` is none if it didn't come straight from one, as with a pipe.
 pub type Original { pub readonly text: List<u8>, file: io.Stat? }
 
+pub spec fn Original.is_from_file(self) -> Bool { @file is some(stat) and stat.kind is :file }
+
 pub type SaveError = is_original(Text) | may_be_original(Text) | may_be_saved(io.Error)
 
 pub SaveError is Shown {
