@@ -1,10 +1,6 @@
 # Notes
 
 ## Open questions about the spec
-- **May `--save` replace the column's own file?** The ticket says that an OUT that's already there is
-  replaced, but rule 4 says that the original amounts never change. Rule 4 wins, so that's refused
-  with exit code 2, by any name or link, and after `< FILE` too. A pipe doesn't say where its column
-  came from, so there an OUT is refused if it holds exactly the bytes that were piped in.
 - **Should a correction of more than 16 digits be saved?** The report lists it, so it's saved, and
   the copy adds up. But `slipped` then refuses to read that copy, as it does any such amount.
 
@@ -22,6 +18,7 @@
 8. A saved copy adds up to exactly the expected total, and differs from the column in just that one
    amount.
 9. OUT is never left half written. With an exit code of 1 or 2, it's as it was before.
+10. Saving never replaces FILE, and replaces nothing unless FILE is an ordinary file.
 
 ## Other rules
 - Blank lines are skipped, but counted in line numbers. Any other line that isn't one amount stops
@@ -49,7 +46,9 @@
 - If the total is right, nothing is suggested, even with `--wide`, though two slips might cancel out.
 - A saved copy keeps the column's byte-order mark, if it has one.
 - `--fix 0` or a negative LINE is a line that isn't there, and exits with 1.
-- If OUT is a symbolic link, the file that it leads to is replaced. OUT can't be `-`, a pipe, or a
-  device other than /dev/null.
+- If OUT is a symbolic link, the copy goes where it leads, so a link to nothing counts as a new name.
+  OUT can't be `-`, a pipe, or a device other than /dev/null.
+- A FILE that's a link to standard input's file, as /dev/stdin is, counts as standard input. So does
+  a link to a file with no name, as after `/dev/fd/3 3<<< …`.
 - If a failure may have come after OUT was replaced, the exit code is 101, to keep rule 9. That's so
   if the disk fails at the last moment, or if the `Saved` line can't be printed.

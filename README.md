@@ -80,9 +80,10 @@ slip put right, and prints one line in place of the report.
   Pairs are never applied, and `--pairs` makes no difference.
 - The amount becomes its correction as the report prints it, which is 0.00 for a repeat. All else is
   copied byte for byte, including spaces, blank lines and line endings.
-- An OUT that's already there is replaced, and is never left half written.
-- OUT can't be the column's own file, by any name. A pipe hides which file that is, so there OUT is
-  refused only if it holds exactly what was piped in. Give FILE or `< FILE` to be sure.
+- OUT is never left half written, and can't be the column's own file, by any name.
+- A file that's already at OUT is replaced only when FILE is given and is an ordinary file. Standard
+  input, even `< receipts.txt`, or a pipe as FILE can't show where the column came from, so then OUT
+  has to be a new name, or /dev/null.
 
 | Exit code | Meaning | OUT is |
 |-|-|-|
@@ -137,8 +138,9 @@ take those definitions as right, along with Stet's own library.
   on to save the copy is only tested.
 - **No file but OUT is saved,** and none at all without `--fix` and `--save`. The copy is first
   written to a hidden file beside OUT, which a crash may leave behind.
-- **The column's own file is never replaced, if it's recognized.** Recognizing it is only tested, and
-  can fail if just part of the file reaches standard input, as when a heading is skipped (REVIEWS.md).
+- **The column's own file is never replaced, if it's recognized.** Recognizing it is only tested.
+- **No file is replaced unless FILE is given, and was opened as an ordinary file.** Telling when
+  FILE is standard input by another name, such as /dev/stdin, is only tested.
 - **The step that saves a copy gives a true exit code.** It gives 0 only once the copy is saved, 1
   only if it hasn't tried to save, and never 2 after a save that succeeded. That the command exits
   with that code is only tested.
@@ -147,7 +149,7 @@ take those definitions as right, along with Stet's own library.
 The proofs start at `Builder.add_line` in src/columns.stet, which is given each line of the input.
 They stop at `print` in src/report.stet, which passes each line of the report on to standard output.
 For a copy, they start at the bytes that `read_original` in src/saving.stet returns, and stop at
-those that its `replace_whole` is given.
+those that its `create_whole` or `replace_whole` is given.
 
 ## What's only tested
 Tests compare whole reports with those of a plain model, which mistypes amounts as text

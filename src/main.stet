@@ -11,7 +11,8 @@ import ./report
 import ./saving
 
 // No file is ever created, changed or removed, except by saving a copy.
-claim never uses files except [files.read, saving.replace_whole]
+claim never uses files except [files.read, saving.create_whole, saving.replace_whole]
+claim never uses saving.create_whole except [saving.save_copy]
 claim never uses saving.replace_whole except [saving.save_copy]
 claim never uses saving.save_copy except [save_fixed]
 
@@ -22,7 +23,9 @@ data Options {
   pairs: Size?,  // list only the first N pairs of slips, and not all of them
   wide: Bool,  // also look for wrong digits, dropped digits, repeats and a missing amount
   fix: Int?,  // in place of the report, put this line's single slip right in a copy (needs --save)
-  save: cli.File?,  // where to save that copy, replacing any file but the column's own
+  // where to save that copy, which is never over FILE. A file that's already there
+  // is only replaced if FILE is an ordinary file, and not standard input or a pipe
+  save: cli.File?,
 } where (fix is none) == (save is none), "--fix and --save have to be given together"
 
 Options is cli.Cli {
@@ -66,20 +69,19 @@ fn save_fixed(options: Options, line: Int, out: cli.File) -> u8 {
       }
   }
 
-  // No file is replaced unless FILE was given, and is an ordinary file.
+  // No file is replaced unless FILE was given, and is an ordinary file. A save to a device
+  // replaces nothing, and nor does `create_whole`.
   claim before saving.replace_whole(path, _) {
     (options.file?.path() is not none
         and last saving.read_original(file) returned read
         and file == options.file?.path()
         and read.is_from_file())
-      or (last io.stat(seen) returned some(stat) and seen == path and stat.kind is not :file)
+      or (last io.stat(seen) returned some(stat) and seen == path and stat.kind is :char_device)
   }
 
-  claim if result == 0 { saving.replace_whole returned _ }
+  claim if result == 0 { saving.has_saved() }
   claim if result == 1 { saving.save_copy never called }
-  claim if result is 1 | 2 {
-    not (saving.replace_whole returned _) and io.write_stdout never called
-  }
+  claim if result is 1 | 2 { not saving.has_saved() and io.write_stdout never called }
 
   original = saving.read_original(options.file?.path()) catch e { return report_error(2, "{e}") }
   found = mending.mend(original.text, options.total, line, options.wide) catch e {

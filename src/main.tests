@@ -458,14 +458,14 @@ test "the column's own file is never replaced, though a copy of it may be" with 
       )
     }
 
-    expect run_command("79.57 --fix 2 --save receipts.txt", input: off_by_8_10) == refusal(
-      "can't save the copy: \"receipts.txt\" holds just what was piped in, so it may be the original"
-    )
+    expect run_command("79.57 --fix 2 --save receipts.txt", input: off_by_8_10)
+      == already_there("receipts.txt")
 
     write_file("fixed.txt", off_by_8_10)
     expect run_command(fix_line_2).exit_code == 0
     expect read_file("fixed.txt") == with_line_2_fixed
-    expect run_command("79.57 --fix 5 --save fixed.txt", input: off_by_8_10).exit_code == 0
+    expect run_command("79.57 --fix 5 --save fixed.txt", input: off_by_8_10)
+      == already_there("fixed.txt")
   })
 }
 
@@ -495,6 +495,24 @@ test "a kill, a power cut or a failing disk never leaves OUT half written" with 
   with_column_to_fix(() => {
     if is_replacing { write_file("fixed.txt", "old") }
     scenarios.check_all_or_nothing(fix_line_2)
+  })
+}
+
+test "nor is a new OUT from standard input" with scenarios {
+  with_tool(() => {
+    scenarios.check_all_or_nothing("79.57 --fix 2 --save fixed.txt", input: off_by_8_10)
+  })
+}
+
+test "of two runs that save standard input to one name at once, the second is refused"
+    with scenarios {
+  with_tool(() => {
+    scenarios.check_concurrent(
+      "79.57 --fix 2 --save fixed.txt",
+      "79.57 --fix 5 --save fixed.txt",
+      first_input: off_by_8_10,
+      second_input: off_by_8_10,
+    )
   })
 }
 

@@ -5,11 +5,13 @@ with Fs, Disk, FileInfo, FileControl = FakeDisk.new()
 fn piped() -> Original { Original { text: "19.05".bytes, file: none } }
 
 test "whichever calls to the disk fail, OUT is as it was, or is whole and said to be in doubt" {
+  Fs.write_file("column", "19.05")
+  original = if each(false, true) { piped() } else { read_original("column") }
   if each(false, true) { Fs.write_file("out", "older") }
   before = copy Fs.files.get("out")
   Fs.failing_calls = [each(0..40)]
   Fs.failing_calls.grow_by(each(0, 40), 0)
-  save_copy(piped(), "out", "10.95") catch e {
+  save_copy(original, "out", "10.95") catch e {
     after = copy Fs.files.get("out")
     expect after == before or (after == "10.95".bytes and e is SaveError(:may_be_saved(_)))
     return

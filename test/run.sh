@@ -46,12 +46,13 @@ expect_text out usage
 expect_text out --wide
 expect_text out '--fix LINE'
 expect_text out '--save OUT'
+expect_text out 'ordinary file'
 
 # A copy is saved from a file, a redirection or a pipe.
 printf '12.50\n10.95\n240.00\n' > right
 for command in '"$@" receipts' '"$@" < receipts' 'cat receipts | "$@"' \
     'cat receipts | "$@" /dev/stdin'; do
-  echo old > fixed
+  rm -f fixed
   expect_exit 0 sh -c "$command" sh "$PROGRAM" 263.45 --fix 2 --save fixed
   expect_text out 'Saved fixed with line 2: 19.05 -> 10.95 (swapped pair)'
   cmp fixed right
