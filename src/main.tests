@@ -595,3 +595,23 @@ test "nor one that another program makes during the run" with scenarios {
     }
   })
 }
+
+fn is_original(out: Str) -> CommandResult {
+  refusal("can't save the copy: \"{out}\" is the column's own file, which is never changed")
+}
+
+// Their version still has a slip on line 2, whichever version the run reads.
+const saved_by_another = off_by_8_10 + "0.00\n"
+
+test "FILE isn't replaced after another program has saved it during the run" with scenarios {
+  with_tool(() => {
+    write_file("big.txt", off_by_8_10)
+    write_file("new.txt", saved_by_another)
+    (result, has_saved) = run_beside("79.57 big.txt --fix 2 --save big.txt", "", () => {
+      io.rename("new.txt", "big.txt")
+    })
+
+    expect result == is_original("big.txt")
+    expect read_file("big.txt") == if has_saved { saved_by_another } else { off_by_8_10 }
+  })
+}
