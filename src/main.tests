@@ -1,4 +1,5 @@
 // These tests run the real main on a simulated machine.
+import file_details
 import sim
 import server/scenarios { CommandResult, read_file, run_command, start_command, write_file }
 import ./amounts
@@ -613,5 +614,79 @@ test "FILE isn't replaced after another program has saved it during the run" wit
 
     expect result == is_original("big.txt")
     expect read_file("big.txt") == if has_saved { saved_by_another } else { off_by_8_10 }
+  })
+}
+
+// What another program may do to a file while it's saving it.
+type Meddling = rename_over | write_in_place | remove_and_write | move_aside
+
+fn meddle(how: Meddling, name: Path) {
+  match how {
+    :rename_over => {
+      io.save("theirs", saved_by_another)
+      io.rename("theirs", name)
+    }
+    :write_in_place => io.open_to_write(name).add("0.00\n")
+    :remove_and_write => {
+      io.remove(name)
+      io.save(name, saved_by_another)
+    }
+    :move_aside => io.rename(name, "backup")
+  }
+}
+
+// Makes the file `column`, which each of `column_names` leads to.
+fn with_linked_column(scene: fn()) {
+  scenarios.run(main, autostart: false, files: [("column", off_by_8_10)], () => {
+    scenarios.main_host().edit_disk(disk => { disk.ignores_case = true })
+    file_details.make_symlink("column", "link")
+    file_details.make_symlink(".", "folder")
+    scene()
+  })
+}
+
+const column_names: List<Text> = ["column", "COLUMN", "link", "folder/column"]
+
+test "whatever another program does to FILE, and whenever, no name for it is saved to"
+    with scenarios {
+  file = column_names[each(0..column_names.size)]
+  out = column_names[each(0..column_names.size)]
+  how = each(Meddling.all)
+  with_linked_column(() => {
+    (result, has_acted) =
+      run_beside("79.57 {file} --fix 2 --save {out}", "", () => meddle(how, "column"))
+    expect result.exit_code == 2 and result.stdout == ""
+    left: Text? = if not has_acted {
+      off_by_8_10
+    } else if how is :move_aside {
+      none
+    } else {
+      saved_by_another
+    }
+
+    expect read_file("column") == left
+  })
+}
+
+test "nor is a link that's both FILE and OUT, if another program saves in its place"
+    with scenarios {
+  with_linked_column(() => {
+    (result, has_acted) =
+      run_beside("79.57 link --fix 2 --save link", "", () => meddle(:rename_over, "link"))
+    expect result == is_original("link") and read_file("column") == off_by_8_10
+    if has_acted { expect read_file("link") == saved_by_another }
+  })
+}
+
+test "but another OUT is still saved, if FILE was there to be read" with scenarios {
+  how = each(Meddling.all)
+  file = each("column", "link")
+  with_linked_column(() => {
+    if each(false, true) { write_file("fixed.txt", "old") }
+    (result, _) =
+      run_beside("79.57 {file} --fix 2 --save fixed.txt", "", () => meddle(how, "column"))
+    if how is :move_aside and result == refusal("\"{file}\": no such file or folder") { return }
+    expect result.exit_code == 0
+    expect read_file("fixed.txt") is some(saved) and saved.starts_with(with_line_2_fixed)
   })
 }

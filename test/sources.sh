@@ -68,3 +68,12 @@ for size in 1 20000; do
     cmp old right
   done
 done
+
+# Another program keeps saving FILE by a rename. However FILE was opened, it's never replaced.
+trap 'touch stop; wait' EXIT
+(while [ ! -e stop ] && [ "$SECONDS" -lt 120 ]; do cp twin theirs; mv theirs column; done) &
+for way in '"$@" column' '"$@" to-column' '"$@" /dev/fd/3 3< column'; do
+  for _ in {1..10}; do
+    for name in column to-column "$PWD/column"; do save 2 "$name"; done
+  done
+done
