@@ -50,5 +50,7 @@
   OUT can't be `-`, a pipe, or a device other than /dev/null.
 - A FILE that's a link to standard input's file, as /dev/stdin is, counts as standard input. So does
   a link to a file with no name, as after `/dev/fd/3 3<<< …`.
+- If FILE is moved or removed during the run, a new OUT with the same last name is refused as the
+  column's own file, whatever its folder or its case.
 - If a failure may have come after OUT was replaced, the exit code is 101, to keep rule 9. That's so
   if the disk fails at the last moment, or if the `Saved` line can't be printed.

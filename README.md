@@ -80,7 +80,8 @@ slip put right, and prints one line in place of the report.
   Pairs are never applied, and `--pairs` makes no difference.
 - The amount becomes its correction as the report prints it, which is 0.00 for a repeat. All else is
   copied byte for byte, including spaces, blank lines and line endings.
-- OUT is never left half written, and can't be the column's own file, by any name.
+- OUT is never left half written, and can't be the column's own file, by any name, even if another
+  program saves that file during the run.
 - A file that's already at OUT is replaced only when FILE is given and is an ordinary file. Standard
   input, even `< receipts.txt`, or a pipe as FILE can't show where the column came from, so then OUT
   has to be a new name, or /dev/null.
@@ -138,7 +139,8 @@ take those definitions as right, along with Stet's own library.
   on to save the copy is only tested.
 - **No file but OUT is saved,** and none at all without `--fix` and `--save`. The copy is first
   written to a hidden file beside OUT, which a crash may leave behind.
-- **The column's own file is never replaced, if it's recognized.** Recognizing it is only tested.
+- **An OUT that's found to be the very file that was read is never replaced.** Recognizing FILE after
+  another program has saved it is only tested.
 - **No file is replaced unless FILE is given, and was opened as an ordinary file.** Telling when
   FILE is standard input by another name, such as /dev/stdin, is only tested.
 - **The step that saves a copy gives a true exit code.** It gives 0 only once the copy is saved, 1

@@ -1,13 +1,15 @@
 // Reads a column's text, and saves a copy anywhere but over the original.
 import file_details
 import io
-import unix
 
 // All of the input. `file` is none unless FILE is an ordinary file, since no other input can show
 // where it came from.
-pub type Original { pub readonly text: List<u8>, file: unix.Metadata? }
+pub type Original { pub readonly text: List<u8>, file: OwnFile? }
 
-pub spec fn Original.is_from_file(self) -> Bool { @file is some(own) and own.kind is :file }
+// FILE, as it was given, with where that led and what was there when it was opened.
+data OwnFile { path: Path, real_path: Text, stat: io.Stat }
+
+pub spec fn Original.is_from_file(self) -> Bool { @file is some(own) and own.stat.kind is :file }
 
 pub type SaveError = is_original(Text) | already_there(Text) | may_be_saved(io.Error)
 
@@ -27,20 +29,22 @@ pub SaveError is Shown {
 pub fn read_original(path: Path?) -> Original fails io.Error {
   name = path else return Original { text: io.read_stdin(), file: none }
   file = io.open(name)
-  metadata = file_details.metadata_of(file)
-  is_ordinary = metadata.kind is :file and not is_redirection(name, metadata)
-  Original { text: file.read_all(), file: if is_ordinary { metadata } else { none } }
+  stat = file.stat()
+  own: OwnFile? = if stat.kind is :file and not is_redirection(name, stat) {
+    OwnFile { path: name, real_path: io.real_path(name), stat }
+  } else {
+    none
+  }
+
+  Original { text: file.read_all(), file: own }
 }
 
 // Whether the path is a link, such as /dev/stdin or /dev/fd/3, to standard input or to a file that
 // has no name. A shell passes a long here-string in one of those.
-fn is_redirection(path: Path, opened: unix.Metadata) -> Bool fails io.Error {
+fn is_redirection(path: Path, opened: io.Stat) -> Bool fails io.Error {
   if io.stat_no_follow(path)?.kind != :link { return false }
-  opened.links == 0 or (io.stat("/dev/stdin") is some(input) and is_same_file(opened, input))
-}
-
-fn is_same_file(opened: unix.Metadata, stat: io.Stat) -> Bool {
-  (opened.device, opened.inode) == (stat.device, stat.inode)
+  file_details.metadata(path, follow: true)?.links == 0
+    or (io.stat("/dev/stdin") is some(input) and input.is_same_file(opened))
 }
 
 pub spec fn has_saved() -> Bool { create_whole returned _ or replace_whole returned _ }
@@ -56,12 +60,12 @@ pub fn save_copy(original: Original, out: Path, text: [u8]) fails SaveError | io
       path == out
         and not (found is some(stat)
           and original.file is some(own)
-          and (own.device, own.inode) == (stat.device, stat.inode))
+          and (own.stat.device, own.stat.inode) == (stat.device, stat.inode))
     }
   }
 
   existing = io.stat(out)
-  if existing is some(stat) { original.protect(out, stat) }
+  original.protect(out, existing)
   must_be_new = existing is none and original.file is none
   (if must_be_new { create_whole(out, text) } else { replace_whole(out, text) }) catch cause {
     if cause.reason is :exists { fail SaveError.already_there(out.display()) }
@@ -82,11 +86,33 @@ fn create_whole(out: Path, text: [u8]) fails io.Error {
 // Unlike io.save, this refuses a device, which could only be written a part at a time.
 fn replace_whole(out: Path, text: [u8]) fails io.Error { io.save_with(out, add => add(text)) }
 
-// Fails if the file that's at `out` is the original, by any name, or can't be told from it.
-fn Original.protect(self, out: Path, existing: io.Stat) fails SaveError {
+// Fails if `out` is the original, by any name, or can't be told from it.
+fn Original.protect(self, out: Path, existing: io.Stat?) fails SaveError | io.Error {
   if @file is some(own) {
-    if is_same_file(own, existing) { fail SaveError.is_original(out.display()) }
-  } else if existing.kind is not :char_device {  // Such as /dev/null, which is never replaced.
+    if own.is_at(out, existing) { fail SaveError.is_original(out.display()) }
+  } else if existing is some(stat) and stat.kind is not :char_device {  // /dev/null isn't replaced.
     fail SaveError.already_there(out.display())
   }
 }
+
+// Another program may have saved FILE since it was read, so this goes by its name as well. OUT is
+// looked at first, so that whatever turns up there in the meantime is seen at FILE too.
+fn OwnFile.is_at(self, out: Path, existing: io.Stat?) -> Bool fails io.Error {
+  if existing is some(stat) and @stat.is_same_file(stat) { return true }
+  has_its_name = if real_path_of(out) is some(real) {
+    real == @real_path or real == real_path_of(@path)
+  } else {
+    // An editor may move FILE aside while it saves, which leaves only the last names to compare.
+    real_path_of(@path) is none
+      and last_name(file_details.resolve_link(out).display())
+        .equals_no_case_ascii(last_name(@real_path))
+  }
+
+  has_its_name or io.is_same_file(out, @path)
+}
+
+fn real_path_of(path: Path) -> Text? fails io.Error {
+  io.real_path(path) catch io.Error { reason: :missing, .. } { none }
+}
+
+fn last_name(path: Str) -> Str { path.cut_last('/').1 else path }
