@@ -690,3 +690,13 @@ test "but another OUT is still saved, if FILE was there to be read" with scenari
     expect read_file("fixed.txt") is some(saved) and saved.starts_with(with_line_2_fixed)
   })
 }
+
+fn mode_of(name: Str) -> Int? { file_details.metadata("./{name}", follow: true)?.mode }
+
+test "the copy of a private column is private" with scenarios {
+  with_column_to_fix(() => {
+    file_details.chmod("receipts.txt", 0o600)
+    expect run_command(fix_line_2).exit_code == 0
+    expect mode_of("fixed.txt") == 0o600
+  })
+}
