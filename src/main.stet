@@ -2,6 +2,7 @@
 must not panic
 
 import cli
+import file_details
 import io
 import system
 import ./columns { Column }
@@ -77,6 +78,15 @@ fn save_fixed(options: Options, line: Int, out: cli.File) -> u8 {
         and file == options.file?.path()
         and read.is_from_file())
       or (last io.stat(seen) returned some(stat) and seen == path and stat.kind is :char_device)
+  }
+
+  // Any save but a private one is of a file that everyone may read, or over an OUT that's there.
+  claim before io.save_with(path, _, _) {
+    (last io.stat(seen) returned some(_) and seen == path)
+      or (options.file?.path() is not none
+        and last file_details.metadata_of(_) returned column
+        and (column.mode & 0o040) != 0
+        and (column.mode & 0o004) != 0)
   }
 
   claim if result == 0 { saving.has_saved() }

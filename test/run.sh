@@ -97,3 +97,18 @@ expect_text err 'already there'
 cmp headed headed.before
 
 cmp receipts original
+
+# A new copy is private, unless FILE is an ordinary file that its group and others may both read.
+expect_mode() {
+  rm -f fixed
+  expect_exit 0 sh -c "$2" sh "$PROGRAM" 263.45 --fix 2 --save fixed
+  [ "$(ls -l fixed | cut -c2-10)" = "$1" ] || { echo "$2: expected mode $1: $(ls -l fixed)"; exit 1; }
+}
+
+umask 022
+expect_mode rw------- 'chmod 600 receipts; "$@" receipts'
+expect_mode rw------- 'chmod 640 receipts; "$@" soft'
+expect_mode rw-r--r-- 'chmod 644 receipts; "$@" soft'
+expect_mode rw------- '"$@" < receipts'
+expect_mode rw------- '"$@" /dev/stdin < receipts'
+expect_mode rw------- 'cat receipts | "$@" /dev/stdin'
