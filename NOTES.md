@@ -19,6 +19,7 @@
    amount.
 9. OUT is never left half written. With an exit code of 1 or 2, it's as it was before.
 10. Saving never replaces FILE, and replaces nothing unless FILE is an ordinary file.
+11. A new copy of a private column is private, even while it's being written.
 
 ## Other rules
 - Blank lines are skipped, but counted in line numbers. Any other line that isn't one amount stops

@@ -85,6 +85,8 @@ slip put right, and prints one line in place of the report.
 - A file that's already at OUT is replaced only when FILE is given and is an ordinary file. Standard
   input, even `< receipts.txt`, or a pipe as FILE can't show where the column came from, so then OUT
   has to be a new name, or /dev/null.
+- A new OUT has mode 600, even while it's being written, unless FILE is an ordinary file that both
+  its group and others may read. Then it has 666 less the umask. An OUT that's replaced keeps its mode.
 
 | Exit code | Meaning | OUT is |
 |-|-|-|
@@ -143,6 +145,8 @@ take those definitions as right, along with Stet's own library.
   another program has saved it is only tested.
 - **No file is replaced unless FILE is given, and was opened as an ordinary file.** Telling when
   FILE is standard input by another name, such as /dev/stdin, is only tested.
+- **A copy is saved as private,** unless both FILE's group and others may read it, or something was
+  found at OUT. That it's still private if that OUT is then removed is only tested.
 - **The step that saves a copy gives a true exit code.** It gives 0 only once the copy is saved, 1
   only if it hasn't tried to save, and never 2 after a save that succeeded. That the command exits
   with that code is only tested.

@@ -72,7 +72,7 @@ fn save_fixed(options: Options, line: Int, out: cli.File) -> u8 {
 
   // No file is replaced unless FILE was given, and is an ordinary file. A save to a device
   // replaces nothing, and nor does `create_whole`.
-  claim before saving.replace_whole(path, _) {
+  claim before saving.replace_whole(path, _, _) {
     (options.file?.path() is not none
         and last saving.read_original(file) returned read
         and file == options.file?.path()
@@ -81,6 +81,7 @@ fn save_fixed(options: Options, line: Int, out: cli.File) -> u8 {
   }
 
   // Any save but a private one is of a file that everyone may read, or over an OUT that's there.
+  claim never uses files except [files.read, io.save_private, io.save_new_private, io.save_with]
   claim before io.save_with(path, _, _) {
     (last io.stat(seen) returned some(_) and seen == path)
       or (options.file?.path() is not none

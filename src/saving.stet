@@ -2,12 +2,14 @@
 import file_details
 import io
 
+const group_and_others_read = 0o044
+
 // All of the input. `file` is none unless FILE is an ordinary file, since no other input can show
 // where it came from.
 pub type Original { pub readonly text: List<u8>, file: OwnFile? }
 
 // FILE, as it was given, with where that led and what was there when it was opened.
-data OwnFile { path: Path, real_path: Text, stat: io.Stat }
+data OwnFile { path: Path, real_path: Text, stat: io.Stat, mode: Int }
 
 pub spec fn Original.is_from_file(self) -> Bool { @file is some(own) and own.stat.kind is :file }
 
@@ -31,12 +33,22 @@ pub fn read_original(path: Path?) -> Original fails io.Error {
   file = io.open(name)
   stat = file.stat()
   own: OwnFile? = if stat.kind is :file and not is_redirection(name, stat) {
-    OwnFile { path: name, real_path: io.real_path(name), stat }
+    OwnFile {
+      path: name,
+      real_path: io.real_path(name),
+      stat,
+      mode: file_details.metadata_of(file).mode,
+    }
   } else {
     none
   }
 
   Original { text: file.read_all(), file: own }
+}
+
+fn Original.is_private(self) -> Bool {
+  own = @file else return true
+  (own.mode & group_and_others_read) != group_and_others_read
 }
 
 // Whether the path is a link, such as /dev/stdin or /dev/fd/3, to standard input or to a file that
@@ -51,11 +63,11 @@ pub spec fn has_saved() -> Bool { create_whole returned _ or replace_whole retur
 
 // Unless it fails with :may_be_saved, a failure leaves `out` as it was.
 pub fn save_copy(original: Original, out: Path, text: [u8]) fails SaveError | io.Error {
-  claim before replace_whole(path, saved) { path == out and saved == text }
+  claim before replace_whole(path, saved, _) { path == out and saved == text }
   claim before create_whole(path, saved) { path == out and saved == text }
 
   // A file that's found to be the one that the column came from is never replaced.
-  claim before replace_whole(_, _) {
+  claim before replace_whole(_, _, _) {
     any io.stat(path) returned found {
       path == out
         and not (found is some(stat)
@@ -66,8 +78,13 @@ pub fn save_copy(original: Original, out: Path, text: [u8]) fails SaveError | io
 
   existing = io.stat(out)
   original.protect(out, existing)
-  must_be_new = existing is none and original.file is none
-  (if must_be_new { create_whole(out, text) } else { replace_whole(out, text) }) catch cause {
+  {
+    if existing is none and original.file is none {
+      create_whole(out, text)
+    } else {
+      replace_whole(out, text, original.is_private())
+    }
+  } catch cause {
     if cause.reason is :exists { fail SaveError.already_there(out.display()) }
 
     // A disk can also fail in the last sync, when the copy has already taken the old file's place.
@@ -76,15 +93,40 @@ pub fn save_copy(original: Original, out: Path, text: [u8]) fails SaveError | io
   }
 }
 
-// Makes a new file at `out`, or where a link there leads. It fails if that name has been taken.
+// Makes a private file at `out`, or where a link there leads. It fails if that name has been taken.
 fn create_whole(out: Path, text: [u8]) fails io.Error {
-  claim never uses files except [files.read, io.save_new]
+  claim never uses files except [files.read, io.save_new_private]
 
-  io.save_new(file_details.resolve_link(out), text)
+  io.save_new_private(file_details.resolve_link(out), text)
 }
 
-// Unlike io.save, this refuses a device, which could only be written a part at a time.
-fn replace_whole(out: Path, text: [u8]) fails io.Error { io.save_with(out, add => add(text)) }
+data Removed {}
+
+// A file that's at `out` keeps its mode, so `is_private` only matters if there's none.
+fn replace_whole(out: Path, text: [u8], is_private: Bool) fails io.Error {
+  claim before io.save_with(path, _, _) {
+    path == out and (not is_private or (last io.stat(seen) returned some(_) and seen == out))
+  }
+
+  if is_private and io.stat(out) is none {
+    // A new file in /dev would be written in place, so it's refused, as the other saves refuse it.
+    target = file_details.resolve_link(out).display()
+    if target.starts_with("/dev/") and not target.starts_with("/dev/shm/") {
+      fail io.error(out, :invalid)
+    }
+
+    return io.save_private(out, text)
+  }
+
+  // Unlike io.save, this refuses a device, which could only be written a part at a time.
+  io.save_with(out, add => {
+    // If OUT was removed just before the save began, the hidden file has an ordinary mode.
+    if is_private and io.stat(out) is none { fail Removed {} }
+    add(text)
+  }) catch Removed {
+    io.save_private(out, text)
+  }
+}
 
 // Fails if `out` is the original, by any name, or can't be told from it.
 fn Original.protect(self, out: Path, existing: io.Stat?) fails SaveError | io.Error {

@@ -2,11 +2,16 @@ import system { FakeDisk }
 
 with Fs, Disk, FileInfo, FileControl = FakeDisk.new()
 
-fn piped() -> Original { Original { text: "19.05".bytes, file: none } }
+// A column from standard input, from a private file or from a shared one.
+fn each_original() -> Original {
+  mode = each(none, 0o600, 0o644) else return Original { text: "19.05".bytes, file: none }
+  Fs.write_file("column", "19.05")
+  file_details.chmod("column", mode)
+  read_original("column")
+}
 
 test "whichever calls to the disk fail, OUT is as it was, or is whole and said to be in doubt" {
-  Fs.write_file("column", "19.05")
-  original = if each(false, true) { piped() } else { read_original("column") }
+  original = each_original()
   if each(false, true) { Fs.write_file("out", "older") }
   before = copy Fs.files.get("out")
   Fs.failing_calls = [each(0..40)]
@@ -22,6 +27,12 @@ test "whichever calls to the disk fail, OUT is as it was, or is whole and said t
 
 test "a device isn't written to" {
   Fs.files["/dev/tape"] = []
-  expect save_copy(piped(), "/dev/tape", "10.95") fails io.Error { reason: :invalid, .. }
+  expect save_copy(each_original(), "/dev/tape", "10.95") fails io.Error { reason: :invalid, .. }
   expect Fs.files.get("/dev/tape") == "".bytes
+}
+
+test "nor is a file made among the devices" {
+  Fs.files["/dev/tape"] = []
+  expect save_copy(each_original(), "/dev/nul", "10.95") fails io.Error { reason: :invalid, .. }
+  expect Fs.files.get("/dev/nul") is none
 }
