@@ -758,3 +758,28 @@ test "nor if a private OUT is removed during the run" with scenarios {
     expect_only_private_files()
   })
 }
+
+test "a correction of over 16 digits is listed, but not saved" with scenarios {
+  with_tool(() => {
+    write_file("long.txt", "5.25\n-99\n-99\n-99\n-99\n-99\n0.10000000000000\n")
+    expect run_command("30.10 long.txt --fix 1 --save fixed.txt") == refusal(
+      "can't save the copy: line 1's correction would have more than 16 digits, including its decimal places"
+    )
+
+    expect read_file("fixed.txt") is none
+    expect run_command("30.10 long.txt").stdout
+      .contains("  line 1: 5.25000000000000 -> 525.00000000000000 (shifted point)\n")
+  })
+}
+
+test "one of just 16 digits is saved, and read back" with scenarios {
+  with_tool(() => {
+    expect run_command("52.60 --fix 1 --save fixed.txt", input: "5.25\n0.10000000000000\n")
+      == CommandResult {
+        stdout: "Saved fixed.txt with line 1: 5.25000000000000 -> 52.50000000000000 (shifted point)\n",
+      }
+
+    expect run_command("52.60 fixed.txt")
+      == CommandResult { stdout: "The total of 2 amounts is 52.60000000000000, as expected.\n" }
+  })
+}
