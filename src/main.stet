@@ -58,7 +58,8 @@ fn report_error(exit_code: u8, message: Str) -> u8 {
 
 // Saves a copy of the column with that line's slip put right, and returns the exit code.
 fn save_fixed(options: Options, line: Int, out: cli.File) -> u8 {
-  // What's saved is the text that was read, with just that slip put right, and it adds up.
+  // What's saved is the text that was read, with just that slip put right. It can be read back, and
+  // it adds up.
   claim before saving.save_copy(original, path, text) {
     path == out.path()
       and (last saving.read_original returned read and identical(read, original))
@@ -67,6 +68,7 @@ fn save_fixed(options: Options, line: Int, out: cli.File) -> u8 {
           and text == mended.text
           and mended.is_of(original.text, options.total, line, options.wide)
           and notation.adds_up(mending.lines_of(text), options.total, mended.column.decimals)
+          and notation.is_readable(mending.lines_of(text), options.total, mended.column.decimals)
       }
   }
 

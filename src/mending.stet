@@ -53,6 +53,11 @@ pub fn mend(text: [u8], total: [u8], line: Int, is_wide: Bool) -> Mended? fails 
     notation.adds_up(lines_of(mended.text), total, mended.column.decimals)
   }
 
+  // The copy can be read back.
+  claim if succeeds and result is some(mended) {
+    notation.is_readable(lines_of(mended.text), total, mended.column.decimals)
+  }
+
   // If the column can be read, no slip that fits is refused.
   claim succeeds == (read_lines never failed)
   claim if succeeds {
@@ -90,6 +95,10 @@ fn split_mark(text: [u8]) -> ([u8], [u8]) {
 fn read_lines(lines: [[u8]], total: [u8]) -> Column fails ColumnError {
   claim if succeeds {
     result.source.total == total and result.source.lines == lines
+  }
+
+  claim every decimals: Int {
+    if decimals >= 2 and notation.is_readable(lines, total, decimals) { succeeds }
   }
 
   var builder = columns.Builder.new(total)

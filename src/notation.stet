@@ -66,6 +66,16 @@ pub spec fn adds_up(lines: [[u8]], total: [u8], decimals: Int) -> Bool {
     and every line in lines { decimals_of(line) <= decimals }
 }
 
+// Whether the total and every line that isn't blank are amounts, which still fit in 16 digits when
+// they're padded to that many decimal places.
+pub spec fn is_readable(lines: [[u8]], total: [u8], decimals: Int) -> Bool {
+  fits(total, decimals) and every line in lines { line.trim().is_empty() or fits(line, decimals) }
+}
+
+pub spec fn fits(text: [u8], decimals: Int) -> Bool {
+  is_amount(text) and decimals_of(text) <= decimals and value_of(text, decimals).abs() <= max_value
+}
+
 // Whether it has only the characters that an amount is printed with.
 pub spec fn is_printed(text: [u8]) -> Bool {
   text.size > 0 and every byte in text { byte is '0'..='9' | ',' | '.' | '-' }
