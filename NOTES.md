@@ -1,8 +1,7 @@
 # Notes
 
 ## Open questions about the spec
-- **Should a correction of more than 16 digits be saved?** The report lists it, so it's saved, and
-  the copy adds up. But `slipped` then refuses to read that copy, as it does any such amount.
+None.
 
 ## Rules that must always hold
 1. Every suggested correction makes the column total exactly right.
@@ -20,6 +19,7 @@
 9. OUT is never left half written. With an exit code of 1 or 2, it's as it was before.
 10. Saving never replaces FILE, and replaces nothing unless FILE is an ordinary file.
 11. A new copy of a private column is private, even while it's being written.
+12. Every saved copy can be read back, and then adds up as expected.
 
 ## Other rules
 - Blank lines are skipped, but counted in line numbers. Any other line that isn't one amount stops
@@ -27,7 +27,8 @@
 - A column has two decimal places, or as many as its longest amount or its total has. So 1.234 typed
   for 12.34 is found, and the whole column is then searched and printed to three places.
 - The 16 digits include those decimal places. The column's own total may be larger, and so may a
-  single slip's correction. Both corrections of a pair have to fit in them, even in one amount.
+  single slip's correction in a report. Both corrections of a pair have to fit in them, even in
+  one amount. Zeros in front don't count, so 0.1234567890123456 fits.
 - If one amount's decimal places would take another past 16 digits, the run stops, and names both.
 - A swap may involve a zero in front of an amount, so 5.25 may be a slip for 50.25 (typed as 05.25),
   and 10.25 for 1.25 (read as 01.25).

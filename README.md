@@ -80,6 +80,8 @@ slip put right, and prints one line in place of the report.
   Pairs are never applied, and `--pairs` makes no difference.
 - The amount becomes its correction as the report prints it, which is 0.00 for a repeat. All else is
   copied byte for byte, including spaces, blank lines and line endings.
+- A correction of over 16 digits, counting the column's decimal places, is refused, since the copy
+  couldn't be read back. The report still lists it.
 - OUT is never left half written, and can't be the column's own file, by any name, even if another
   program saves that file during the run.
 - A file that's already at OUT is replaced only when FILE is given and is an ordinary file. Standard
@@ -135,10 +137,12 @@ take those definitions as right, along with Stet's own library.
 - **A report's exit code can be trusted, once the column has been read.** With 0 or 1, the report
   was finished. Of those two, it's 1 just if the total is wrong and no slip or pair fits.
 - **A saved copy adds up to exactly the expected total.** It differs from the text that was read in
-  just the amount on LINE, which becomes a single slip's correction. If that has more than 16 digits,
-  `slipped` can't read the copy back.
-- **`--fix` finds any single slip that fits LINE,** once the column has been read. That it then goes
-  on to save the copy is only tested.
+  just the amount on LINE, which becomes a single slip's correction.
+- **A saved copy can be read back.** Its lines and the total are amounts that fit in 16 digits, and
+  `--fix` reads any such column. A report uses the same reader, but how it splits its input into
+  lines is only tested.
+- **`--fix` finds any single slip that fits LINE,** once the column has been read, and only gives up
+  on one whose correction has over 16 digits. That it then goes on to save the copy is only tested.
 - **No file but OUT is saved,** and none at all without `--fix` and `--save`. The copy is first
   written to a hidden file beside OUT, which a crash may leave behind.
 - **An OUT that's found to be the very file that was read is never replaced.** Recognizing FILE after

@@ -130,6 +130,7 @@ pub fn format(value: i128, decimals: DigitCount) -> Text {
   require decimals > 0, value > i128.min_value()
   claim units_of(result) == value and decimals_of(result) == decimals
   claim notation.is_printed(result)
+  claim if value.abs() <= max_value { notation.is_amount(result) }
 
   digits = value.abs().text().pad_start(decimals + 1, '0')
   proof padding_keeps_value(value.abs(), decimals + 1)
@@ -139,6 +140,7 @@ pub fn format(value: i128, decimals: DigitCount) -> Text {
   for at in 0..point {
     invariant digits_in(out) == digits.bytes[..at]
     invariant has_minus(out) == (value < 0) and not out.bytes.has('.')
+    invariant is_grouped_so_far(out.bytes, value < 0, at, point)
 
     if at > 0 and (point - at) % 3 == 0 { out.push(',') }
     out.push(digits[at])
@@ -148,5 +150,9 @@ pub fn format(value: i128, decimals: DigitCount) -> Text {
   out.push('.')
   out.add(digits[point..])
   proof notation.parts_join(whole, digits.bytes[point..])
+  proof if value.abs() <= max_value {
+    printed_is_amount(whole, digits.bytes[point..], value < 0, point)
+  }
+
   out
 }

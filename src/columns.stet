@@ -19,7 +19,7 @@ pub type Column {
   pub readonly source: ProofOnly<Source>,
 }
   // The total and each amount are exactly what was typed, and each amount knows its line.
-  claim means(@source.total, @expected, @decimals)
+  claim is_amount(@source.total) and means(@source.total, @expected, @decimals)
   claim every entry in @entries {
     1 <= entry.line <= @source.lines.size
       and is_amount(@source.lines[entry.line - 1])
@@ -155,6 +155,12 @@ pub fn Builder.finish(self) -> Column fails ColumnError {
     any decimals: DigitCount { @source.needs(decimals) and @source.outgrows(decimals) }
   }
 
+  claim every most: Int {
+    if most >= min_decimals and notation.is_readable(@source.lines, @source.total, most) {
+      succeeds
+    }
+  }
+
   // An amount is never blamed for what's wrong with another.
   claim if fails :bad_amount(origin, _) { is_too_long_alone(@source.text_at(origin)) }
   claim if fails :no_room_to_pad(padded, widest) {
@@ -175,6 +181,14 @@ pub fn Builder.finish(self) -> Column fails ColumnError {
   }
 
   decimals = widest.decimals
+  prove every most: Int {
+    if most >= min_decimals and notation.is_readable(@source.lines, @source.total, most) {
+      not @source.outgrows(decimals)
+    }
+  } by {
+    readable_fits(@source, most, decimals)
+  }
+
   expected = pad(@expected, :total, widest)
   var entries = List<Entry>(), total = i128(0)
   for done, (line, typed) in @lines {
@@ -193,6 +207,34 @@ pub fn Builder.finish(self) -> Column fails ColumnError {
   }
 
   Column { entries, decimals, expected: expected.value(), total, source: @source }
+}
+
+proof fn readable_fits(source: Source, most: Int, decimals: Int) {
+  require source.needs(decimals), most >= min_decimals
+  require notation.is_readable(source.lines, source.total, most)
+  claim not source.outgrows(decimals)
+
+  prove every text in source.lines { decimals_of(text) <= most } by {
+    if is_blank(text) { notation.blank_is_zero(text) }
+  }
+
+  prove decimals <= most
+
+  fewer_places_fit(source.total, most, decimals)
+  prove every text in source.lines { not is_too_long(text, decimals) } by {
+    if is_blank(text) {
+      notation.blank_is_zero(text)
+    } else {
+      fewer_places_fit(text, most, decimals)
+    }
+  }
+}
+
+proof fn fewer_places_fit(text: [u8], most: Int, decimals: Int) {
+  require notation.fits(text, most), decimals <= most
+  claim not is_too_long(text, decimals)
+
+  pow10_grows(decimals - decimals_of(text), most - decimals_of(text))
 }
 
 fn pad(typed: Typed, origin: Origin, widest: Widest) -> Amount fails ColumnError {

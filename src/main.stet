@@ -98,7 +98,7 @@ fn save_fixed(options: Options, line: Int, out: cli.File) -> u8 {
 
   original = saving.read_original(options.file?.path()) catch e { return report_error(2, "{e}") }
   found = mending.mend(original.text, options.total, line, options.wide) catch e {
-    return report_error(2, "{e}")
+    return report_error(2, if e is mending.TooLong(_) { "can't save the copy: {e}" } else { "{e}" })
   }
 
   mended = found else return report_error(1, "no single slip fits line {line}")

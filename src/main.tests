@@ -783,3 +783,24 @@ test "one of just 16 digits is saved, and read back" with scenarios {
       == CommandResult { stdout: "The total of 2 amounts is 52.60000000000000, as expected.\n" }
   })
 }
+
+test "a copy of any size is read back as expected, or refused for having over 16 digits" (
+  sample: WideSample,
+  decimals: model.AnyDecimals,
+) with scenarios {
+  // The first amount's point has slipped, and it should cancel the other ten.
+  typed = sample.value()
+  input = "{model.text_of(typed, decimals)}\n" + "{model.text_of(-typed, decimals)}\n".repeat(10)
+  with_tool(() => {
+    result = run_command("0 --fix 1 --save fixed.txt", input: input)
+    if typed == 0 {
+      expect result.exit_code == 1
+    } else if typed.abs().text().size < 16 {
+      expect result.exit_code == 0
+      expect run_command("0 fixed.txt").stdout.ends_with(", as expected.\n")
+    } else {
+      expect result.exit_code == 2 and result.stdout == "" and result.stderr.contains("16 digits")
+      expect read_file("fixed.txt") is none
+    }
+  })
+}

@@ -4,12 +4,22 @@ part proofs/mending
 import ./amounts
 import ./columns { Column, ColumnError }
 import ./notation
+import ./packed
 import ./search { Single }
 
 const byte_order_mark: [u8] = [0xef, 0xbb, 0xbf]
 
 // A column as it was read, one of its single slips, and its text with that slip put right.
 pub data Mended { column: Column, single: Single, text: List<u8> }
+
+// A slip fits the line, but a copy with its correction couldn't be read back.
+pub data TooLong { line: Int }
+
+pub TooLong is Shown {
+  fn text(self) -> Text {
+    "line {@line}'s correction would have more than 16 digits, including its decimal places"
+  }
+}
 
 spec fn mark_size(text: [u8]) -> Int {
   if text.size >= 3 and text[0] == 0xef and text[1] == 0xbb and text[2] == 0xbf { 3 } else { 0 }
@@ -47,7 +57,8 @@ pub spec fn Mended.is_of(self, text: [u8], total: [u8], line: Int, is_wide: Bool
 }
 
 // Returns none if no single slip fits the line.
-pub fn mend(text: [u8], total: [u8], line: Int, is_wide: Bool) -> Mended? fails ColumnError {
+pub fn mend(text: [u8], total: [u8], line: Int, is_wide: Bool) -> Mended?
+    fails ColumnError | TooLong {
   claim if succeeds and result is some(mended) { mended.is_of(text, total, line, is_wide) }
   claim if succeeds and result is some(mended) {
     notation.adds_up(lines_of(mended.text), total, mended.column.decimals)
@@ -58,8 +69,21 @@ pub fn mend(text: [u8], total: [u8], line: Int, is_wide: Bool) -> Mended? fails 
     notation.is_readable(lines_of(mended.text), total, mended.column.decimals)
   }
 
-  // If the column can be read, no slip that fits is refused.
-  claim succeeds == (read_lines never failed)
+  // If the column can be read, no slip that fits is refused, unless its correction is too long.
+  claim (succeeds or fails TooLong) == (read_lines never failed)
+  claim if fails TooLong(_) {
+    any read_lines(_, _) returned column {
+      column.source.lines == lines_of(text)
+        and column.source.total == total
+        and search.has_single_at(column, is_wide, line)
+        and every entry in column.entries {
+          if entry.line == line {
+            (column.expected - column.total + entry.amount.value()).abs() > packed.max_value
+          }
+        }
+    }
+  }
+
   claim if succeeds {
     any read_lines(_, _) returned column {
       column.source.lines == lines_of(text)
@@ -74,6 +98,7 @@ pub fn mend(text: [u8], total: [u8], line: Int, is_wide: Bool) -> Mended? fails 
   lines = body.split('\n').list()
   column = read_lines(lines, total)
   single = try search.single_at(column, is_wide, line)
+  if single.right.abs() > packed.max_value { fail TooLong { line } }
   amount = amounts.format(single.right, column.decimals)
   corrected = with_amount(lines[line - 1], amount)
   var copied = copy lines
@@ -81,6 +106,7 @@ pub fn mend(text: [u8], total: [u8], line: Int, is_wide: Bool) -> Mended? fails 
   mended = concat([mark, copied.join("\n")])
   proof copy_reads_back(mended, text, line, amount)
   proof copy_adds_up(column, single.row, amount)
+  proof copy_is_readable(column, single.row, amount)
   Mended { column, single, text: mended }
 }
 

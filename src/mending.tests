@@ -19,9 +19,22 @@ test "a byte-order mark, spaces and line endings are kept" {
   expect copy_of("{before}19.05{after}", "10.95", 1) == "{before}10.95{after}"
 }
 
-test "a correction may have more than sixteen digits" {
-  expect copy_of("12000000000000\n-50000000000000\n", "52000000000000", 1)
-    == "102,000,000,000,000.00\n-50000000000000\n"
+test "a correction may have sixteen digits, but no more" {
+  (sign, other) = each(("", "-"), ("-", ""))
+  expect copy_of(
+    "{sign}12000000000000\n{other}50000000000000\n",
+    "{sign}52000000000000",
+    1,
+  ) fails TooLong { line: 1 }
+  expect copy_of("{other}99999999999999.99", "{sign}99999999999999.99", 1)
+    == "{sign}99,999,999,999,999.99"
+  expect copy_of("{sign}10000000000000\n{other}0.01", "{sign}99999999999999.99", 1) fails TooLong {
+    line: 1,
+  }
+}
+
+test "a zero in front of the point isn't one of the sixteen" {
+  expect copy_of(".2134567890123456", ".1234567890123456", 1) == "0.1234567890123456"
 }
 
 test "there's no copy for a line that has no slip, is blank or isn't there" {
@@ -72,16 +85,18 @@ test "just the model's single slips are put right, and nothing else changes" (
   typed[planted] = ways[Int(plant.1) % ways.size].1
 
   text = laid_out(typed, rows, decimals)
+  total = model.text_of(expected, decimals)
   listed = model.single_lines(typed, expected, decimals, is_wide)
   for at in 0..rows.size {
     line = at + 1 + rows[..at].count(row => row.before_blank)
-    found = copy_of(text, model.text_of(expected, decimals), line, is_wide)
-    if listed.any(single => single.starts_with("  line {at + 1}:")) {
-      var right = copy typed
-      right[at] += expected - typed.sum()
-      expect found == laid_out(right, rows, decimals)
+    var right = copy typed
+    right[at] += expected - typed.sum()
+    if not listed.any(single => single.starts_with("  line {at + 1}:")) {
+      expect copy_of(text, total, line, is_wide) is none
+    } else if right[at].abs().text().size > 16 {
+      expect copy_of(text, total, line, is_wide) fails TooLong { .. }
     } else {
-      expect found is none
+      expect copy_of(text, total, line, is_wide) == laid_out(right, rows, decimals)
     }
   }
 }

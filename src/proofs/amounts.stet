@@ -16,6 +16,7 @@ proof fn padding_keeps_value(number: Int, width: Int) {
   require number >= 0
 
   claim notation.is_all_digits(padded) and value_of_digits(padded, 10) == number
+  claim if padded.size > width > 0 { padded[0] != '0' }
 
   zeros_add_nothing(width - signed_decimal(number).char_count(), signed_decimal(number))
 }
@@ -29,4 +30,41 @@ proof fn zeros_add_nothing(count: Int, digits: [u8]) {
   } else if count > 0 {
     zeros_add_nothing(count - 1, digits)
   }
+}
+
+// Whether this is any minus sign, and then the first `done` of `count` digits with their commas.
+spec fn is_grouped_so_far(out: [u8], is_negative: Bool, done: Int, count: Int) -> Bool {
+  start = if is_negative { 1 } else { 0 }
+  end = start + count + (count - 1) / 3
+  left = count - done
+  out.size >= start
+    and out.size == (if done == 0 { start } else { end - left - left / 3 })
+    and every at, byte in out {
+      if at < start {
+        byte == '-'
+      } else if (end - at) % 4 == 0 {
+        byte == ','
+      } else {
+        '0' <= byte <= '9'
+      }
+    }
+}
+
+proof fn printed_is_amount(whole: [u8], fraction: [u8], is_negative: Bool, count: Int) {
+  spec text = whole + ['.'] + fraction
+
+  require count > 0, is_grouped_so_far(whole, is_negative, count, count)
+  require count == 1 or (digits_in(whole).size > 0 and digits_in(whole)[0] != '0')
+  require notation.is_all_digits(fraction), 0 < fraction.size <= packed.max_digits
+  require number_in(text) <= max_value
+
+  claim notation.is_amount(text) by { unfold notation.is_amount(text) }
+
+  unsigned = whole[if is_negative { 1 } else { 0 }..]
+  prove text.trim() == text
+  prove notation.without_sign(text) == unsigned + ['.'] + fraction
+  prove digits_in(unsigned) == digits_in(whole)
+  prove digits_in(unsigned)[0] == unsigned[0]
+  prove notation.is_all_digits(unsigned) or notation.has_thousands(unsigned)
+  prove notation.is_unsigned_amount(unsigned + ['.'] + fraction)
 }

@@ -85,12 +85,35 @@ proof fn lines_add_up(column: Column, count: Int, rows: Int) {
   if rows > 0 and column.entries[rows - 1].line == count {
     lines_add_up(column, count - 1, rows - 1)
   } else {
-    blank_is_zero(column.source.lines[count - 1])
+    notation.blank_is_zero(column.source.lines[count - 1])
     lines_add_up(column, count - 1, rows)
   }
 }
 
-proof fn blank_is_zero(line: [u8]) {
-  require line.trim().is_empty()
-  claim notation.units_of(line) == 0 and notation.decimals_of(line) == 0
+proof fn copy_is_readable(column: Column, row: Int, amount: [u8]) {
+  require 0 <= row < column.entries.size
+  require notation.is_printed(amount), notation.is_amount(amount)
+  require notation.decimals_of(amount) == column.decimals
+  require notation.units_of(amount).abs() <= packed.max_value
+
+  spec at = column.entries[row].line - 1
+  spec corrected = between_spaces(column.source.lines[at], amount)
+  claim notation.is_readable(
+    column.source.lines.with_item_at(at, corrected),
+    column.source.total,
+    column.decimals,
+  )
+
+  only_the_amount_counts(column.source.lines[at], amount)
+  amounts.spaces_are_ignored(corrected)
+  prove notation.is_amount(corrected) by {
+    unfold notation.is_amount(corrected)
+    unfold notation.is_amount(amount)
+  }
+
+  prove notation.fits(corrected, column.decimals)
+  prove notation.fits(column.source.total, column.decimals)
+  prove every line in column.source.lines {
+    line.trim().is_empty() or notation.fits(line, column.decimals)
+  }
 }

@@ -23,3 +23,8 @@ pub proof fn parts_join(whole: [u8], fraction: [u8]) {
   claim digits_in(text) == digits_in(whole) + fraction and decimals_of(text) == fraction.size
   claim has_minus(text) == has_minus(whole)
 }
+
+pub proof fn blank_is_zero(line: [u8]) {
+  require line.trim().is_empty()
+  claim units_of(line) == 0 and decimals_of(line) == 0
+}
