@@ -39,8 +39,6 @@ None.
 - A correction that several kinds of slip would explain is listed once, with all of their names.
 - Both slips of a pair can be in one amount, unless one slip of a kind that's being tried would put
   it right. Of several ways to make the two, only the one with the smallest first step is shown.
-- Pairs keep to the column's decimal places. So 1.25 and 3.75, typed for 0.125 and 0.375, are found
-  if the total is given as 0.500, and not if it's given as 0.50.
 - Single slips are in line order, except that those that only a wrong or dropped digit explains
   follow the rest. Pairs in one amount come next, and then pairs on two lines, in order of their
   first line, its corrected amount (zero for a repeat) and their second line. The order within each

@@ -24,6 +24,11 @@ input. Write amounts as `1204.5`, `1,204.50`, `-8.10` or `(8.10)`, with up to 16
 column has many pairs that fit by chance, so `--pairs 10` lists only the first ten. `--wide` tries
 three more kinds of slip.
 
+Pairs keep to the column's decimal places, and writing the total as `0.500` searches three. That
+finds 1.25 and 3.75 typed for 0.125 and 0.375, which a total of `0.50` doesn't. Nothing is rounded,
+so a long decimal such as 1.10000000000001 stops a run if it would take another amount past 16
+digits.
+
 It exits with 0 if the total is right or it found an explanation, with 1 if it found none, and with
 2 if it couldn't read the input. If the report is cut off, it exits with 101, or with 141 for a
 closed pipe.
