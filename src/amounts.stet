@@ -140,6 +140,8 @@ pub fn format(value: i128, decimals: DigitCount) -> Text {
   for at in 0..point {
     invariant digits_in(out) == digits.bytes[..at]
     invariant has_minus(out) == (value < 0) and not out.bytes.has('.')
+
+    // The commas fall where a reader expects them.
     invariant is_grouped_so_far(out.bytes, value < 0, at, point)
 
     if at > 0 and (point - at) % 3 == 0 { out.push(',') }

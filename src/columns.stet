@@ -214,12 +214,6 @@ proof fn readable_fits(source: Source, most: Int, decimals: Int) {
   require notation.is_readable(source.lines, source.total, most)
   claim not source.outgrows(decimals)
 
-  prove every text in source.lines { decimals_of(text) <= most } by {
-    if is_blank(text) { notation.blank_is_zero(text) }
-  }
-
-  prove decimals <= most
-
   fewer_places_fit(source.total, most, decimals)
   prove every text in source.lines { not is_too_long(text, decimals) } by {
     if is_blank(text) {

@@ -58,13 +58,10 @@ proof fn printed_is_amount(whole: [u8], fraction: [u8], is_negative: Bool, count
   require notation.is_all_digits(fraction), 0 < fraction.size <= packed.max_digits
   require number_in(text) <= max_value
 
-  claim notation.is_amount(text) by { unfold notation.is_amount(text) }
+  claim notation.is_amount(text)
 
   unsigned = whole[if is_negative { 1 } else { 0 }..]
-  prove text.trim() == text
-  prove notation.without_sign(text) == unsigned + ['.'] + fraction
   prove digits_in(unsigned) == digits_in(whole)
   prove digits_in(unsigned)[0] == unsigned[0]
-  prove notation.is_all_digits(unsigned) or notation.has_thousands(unsigned)
   prove notation.is_unsigned_amount(unsigned + ['.'] + fraction)
 }

@@ -61,7 +61,6 @@ proof fn copy_adds_up(column: Column, row: Int, amount: [u8]) {
   typed = search.value_at(column, row)
   right = notation.units_of(amount)
   prove notation.value_of(corrected, column.decimals) == right
-  prove notation.value_of(lines[at], column.decimals) == typed
   prove column.expected == column.total - typed + right
 
   // The search worked on the entries, and this ties their total to the lines of the text.
@@ -106,13 +105,8 @@ proof fn copy_is_readable(column: Column, row: Int, amount: [u8]) {
 
   only_the_amount_counts(column.source.lines[at], amount)
   amounts.spaces_are_ignored(corrected)
-  prove notation.is_amount(corrected) by {
-    unfold notation.is_amount(corrected)
-    unfold notation.is_amount(amount)
-  }
-
+  prove notation.is_amount(corrected)
   prove notation.fits(corrected, column.decimals)
-  prove notation.fits(column.source.total, column.decimals)
   prove every line in column.source.lines {
     line.trim().is_empty() or notation.fits(line, column.decimals)
   }
