@@ -93,7 +93,8 @@ slip put right, and prints one line in place of the report.
   input, even `< receipts.txt`, or a pipe as FILE can't show where the column came from, so then OUT
   has to be a new name, or /dev/null.
 - A new OUT has mode 600, even while it's being written, unless FILE is an ordinary file that both
-  its group and others may read. Then it has 666 less the umask. An OUT that's replaced keeps its mode.
+  its group and others may read. Then it has 666 less the umask. An OUT that's replaced keeps its
+  mode.
 
 | Exit code | Meaning | OUT is |
 |-|-|-|
@@ -150,12 +151,12 @@ take those definitions as right, along with Stet's own library.
   on one whose correction has over 16 digits. That it then goes on to save the copy is only tested.
 - **No file but OUT is saved,** and none at all without `--fix` and `--save`. The copy is first
   written to a hidden file beside OUT, which a crash may leave behind.
-- **An OUT that's found to be the very file that was read is never replaced.** Recognizing FILE after
-  another program has saved it is only tested.
+- **An OUT that's found to be the very file that was read is never replaced.** Recognizing FILE
+  after another program has saved it is only tested.
 - **No file is replaced unless FILE is given, and was opened as an ordinary file.** Telling when
   FILE is standard input by another name, such as /dev/stdin, is only tested.
 - **A copy is saved as private,** unless both FILE's group and others may read it, or something was
-  found at OUT. That it's still private if that OUT is then removed is only tested.
+  found at OUT. The modes that result, even if that OUT is then removed, are only tested.
 - **The step that saves a copy gives a true exit code.** It gives 0 only once the copy is saved, 1
   only if it hasn't tried to save, and never 2 after a save that succeeded. That the command exits
   with that code is only tested.

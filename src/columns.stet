@@ -1,4 +1,6 @@
 // A column of amounts, with the total that it should have. Nothing can change one once it's made.
+part proofs/columns
+
 import ./amounts { Amount, Typed, Value }
 import ./notation { decimals_of, is_amount, means, units_of }
 import ./packed { DigitCount }
@@ -207,28 +209,6 @@ pub fn Builder.finish(self) -> Column fails ColumnError {
   }
 
   Column { entries, decimals, expected: expected.value(), total, source: @source }
-}
-
-proof fn readable_fits(source: Source, most: Int, decimals: Int) {
-  require source.needs(decimals), most >= min_decimals
-  require notation.is_readable(source.lines, source.total, most)
-  claim not source.outgrows(decimals)
-
-  fewer_places_fit(source.total, most, decimals)
-  prove every text in source.lines { not is_too_long(text, decimals) } by {
-    if is_blank(text) {
-      notation.blank_is_zero(text)
-    } else {
-      fewer_places_fit(text, most, decimals)
-    }
-  }
-}
-
-proof fn fewer_places_fit(text: [u8], most: Int, decimals: Int) {
-  require notation.fits(text, most), decimals <= most
-  claim not is_too_long(text, decimals)
-
-  pow10_grows(decimals - decimals_of(text), most - decimals_of(text))
 }
 
 fn pad(typed: Typed, origin: Origin, widest: Widest) -> Amount fails ColumnError {
