@@ -1,25 +1,21 @@
 # Notes
 
-## Open questions about the spec
-None.
-
 ## Rules that must always hold
 1. Every suggested correction makes the column total exactly right.
 2. No single slip of a supported kind that fits is left out. There are four kinds, or seven with
    `--wide`.
 3. Single slips always rank above pairs.
-4. My original amounts are never changed.
+4. My original amounts are never changed. Saving never replaces FILE, and replaces nothing unless
+   FILE is an ordinary file.
 5. An amount is read exactly as I wrote it, or I'm told which line is wrong. Nothing is rounded
    or skipped.
 6. A line is called a repeat only of an earlier line with the same value, which that suggestion
    leaves untouched. I'm never told to strike out every copy of a receipt.
 7. Unless `--pairs` cuts the list, `--wide` never loses a correction that I'd get without it.
-8. A saved copy adds up to exactly the expected total, and differs from the column in just that one
-   amount.
+8. Every saved copy can be read back, adds up to exactly the expected total, and differs from the
+   column in just the one amount that was put right.
 9. OUT is never left half written. With an exit code of 1 or 2, it's as it was before.
-10. Saving never replaces FILE, and replaces nothing unless FILE is an ordinary file.
-11. A new copy of a private column is private, even while it's being written.
-12. Every saved copy can be read back, and then adds up as expected.
+10. A new copy of a private column is private, even while it's being written.
 
 ## Other rules
 - Blank lines are skipped, but counted in line numbers. Any other line that isn't one amount stops
@@ -44,7 +40,6 @@ None.
   first line, its corrected amount (zero for a repeat) and their second line. The order within each
   group says nothing about which is likelier.
 - If the total is right, nothing is suggested, even with `--wide`, though two slips might cancel out.
-- A saved copy keeps the column's byte-order mark, if it has one.
 - `--fix 0` or a negative LINE is a line that isn't there, and exits with 1.
 - If OUT is a symbolic link, the copy goes where it leads, so a link to nothing counts as a new name.
   OUT can't be `-`, a pipe, or a device other than /dev/null.
@@ -52,5 +47,3 @@ None.
   a link to a file with no name, as after `/dev/fd/3 3<<< …`.
 - If FILE is moved or removed during the run, a new OUT with the same last name is refused as the
   column's own file, whatever its folder or its case.
-- If a failure may have come after OUT was replaced, the exit code is 101, to keep rule 9. That's so
-  if the disk fails at the last moment, or if the `Saved` line can't be printed.
