@@ -165,7 +165,7 @@ take those definitions as right, along with Stet's own library.
 The proofs start at `Builder.add_line` in src/columns.stet, which is given each line of the input.
 They stop at `print` in src/report.stet, which passes each line of the report on to standard output.
 For a copy, they start at the bytes that `read_original` in src/saving.stet returns, and stop at
-those that its `create_whole` or `replace_whole` is given.
+those that its `write_whole` is given.
 
 ## What's only tested
 Tests compare whole reports with those of a plain model, which mistypes amounts as text

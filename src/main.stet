@@ -12,9 +12,8 @@ import ./report
 import ./saving
 
 // No file is ever created, changed or removed, except by saving a copy.
-claim never uses files except [files.read, saving.create_whole, saving.replace_whole]
-claim never uses saving.create_whole except [saving.save_copy]
-claim never uses saving.replace_whole except [saving.save_copy]
+claim never uses files except [files.read, saving.write_whole]
+claim never uses saving.write_whole except [saving.save_copy]
 claim never uses saving.save_copy except [save_fixed]
 
 // Finds the typing slips that would explain why a column of amounts misses its expected total.
@@ -56,6 +55,15 @@ fn report_error(exit_code: u8, message: Str) -> u8 {
   io.report(exit_code, "slipped: {system.unquoted_line(message)}")
 }
 
+// Whether FILE was given, and is an ordinary file, or else OUT is a device, which isn't replaced.
+spec fn may_replace(file: Path?, out: Path) -> Bool {
+  (file is not none
+      and last saving.read_original(opened) returned read
+      and opened == file
+      and read.is_from_file())
+    or any io.stat(seen) returned some(stat) { seen == out and stat.kind is :char_device }
+}
+
 // Saves a copy of the column with that line's slip put right, and returns the exit code.
 fn save_fixed(options: Options, line: Int, out: cli.File) -> u8 {
   // What's saved is the text that was read, with just that slip put right. It can be read back, and
@@ -72,18 +80,13 @@ fn save_fixed(options: Options, line: Int, out: cli.File) -> u8 {
       }
   }
 
-  // No file is replaced unless FILE was given, and is an ordinary file. A save to a device
-  // replaces nothing, and nor does `create_whole`.
-  claim before saving.replace_whole(path, _, _) {
-    (options.file?.path() is not none
-        and last saving.read_original(file) returned read
-        and file == options.file?.path()
-        and read.is_from_file())
-      or (last io.stat(seen) returned some(stat) and seen == path and stat.kind is :char_device)
-  }
+  // A copy is saved in one of three ways, and io.save_new_private never replaces a file. The other
+  // two are only used where a file may be replaced.
+  claim never uses files except [files.read, io.save_private, io.save_new_private, io.save_with]
+  claim before io.save_private(path, _) { may_replace(options.file?.path(), path) }
+  claim before io.save_with(path, _, _) { may_replace(options.file?.path(), path) }
 
   // Any save but a private one is of a file that everyone may read, or over an OUT that's there.
-  claim never uses files except [files.read, io.save_private, io.save_new_private, io.save_with]
   claim before io.save_with(path, _, _) {
     (last io.stat(seen) returned some(_) and seen == path)
       or (options.file?.path() is not none

@@ -13,20 +13,6 @@ data OwnFile { path: Path, real_path: Text, stat: io.Stat, mode: Int }
 
 pub spec fn Original.is_from_file(self) -> Bool { @file is some(own) and own.stat.kind is :file }
 
-pub type SaveError = is_original(Text) | already_there(Text) | may_be_saved(io.Error)
-
-pub SaveError is Shown {
-  fn text(self) -> Text {
-    match self {
-      :is_original(name) => "\"{name}\" is the column's own file, which is never changed"
-      :already_there(name) =>
-        "\"{name}\" is already there, and is only replaced if FILE is an ordinary file."
-          + " Choose a new name"
-      :may_be_saved(cause) => "{cause}. It may be there, but not safely on the disk"
-    }
-  }
-}
-
 // Reads standard input if there's no path.
 pub fn read_original(path: Path?) -> Original fails io.Error {
   name = path else return Original { text: io.read_stdin(), file: none }
@@ -46,7 +32,10 @@ pub fn read_original(path: Path?) -> Original fails io.Error {
   Original { text: file.read_all(), file: own }
 }
 
+// A column is private unless FILE is an ordinary file that both its group and others may read.
 fn Original.is_private(self) -> Bool {
+  claim result == not (@file is some(own) and (own.mode & 0o040) != 0 and (own.mode & 0o004) != 0)
+
   own = @file else return true
   (own.mode & group_and_others_read) != group_and_others_read
 }
@@ -59,15 +48,35 @@ fn is_redirection(path: Path, opened: io.Stat) -> Bool fails io.Error {
     or (io.stat("/dev/stdin") is some(input) and input.is_same_file(opened))
 }
 
-pub spec fn has_saved() -> Bool { create_whole returned _ or replace_whole returned _ }
+pub type SaveError = own_file(Text) | already_there(Text) | may_be_saved(io.Error)
+
+pub SaveError is Shown {
+  fn text(self) -> Text {
+    match self {
+      :own_file(name) => "\"{name}\" is the column's own file, which is never changed"
+      :already_there(name) =>
+        "\"{name}\" is already there, and is only replaced if FILE is an ordinary file."
+          + " Choose a new name"
+      :may_be_saved(cause) => "{cause}. It may be there, but not safely on the disk"
+    }
+  }
+}
+
+// How a copy is written. Each way fills a hidden file first, so OUT is never half written.
+type Plan =
+  | create_private_if_free  // OUT gets mode 600. A file that turns up there isn't replaced.
+  | create_private          // OUT gets mode 600.
+  | replace_keeping_mode    // OUT keeps its mode, or gets 600 if it's removed meanwhile.
+  | save_shared             // OUT keeps its mode, or gets 666 less the umask if it's new.
+
+pub spec fn has_saved() -> Bool { write_whole returned _ }
 
 // Unless it fails with :may_be_saved, a failure leaves `out` as it was.
 pub fn save_copy(original: Original, out: Path, text: [u8]) fails SaveError | io.Error {
-  claim before replace_whole(path, saved, _) { path == out and saved == text }
-  claim before create_whole(path, saved) { path == out and saved == text }
+  claim before write_whole(_, path, saved) { path == out and saved == text }
 
   // A file that's found to be the one that the column came from is never replaced.
-  claim before replace_whole(_, _, _) {
+  claim before write_whole(_, _, _) {
     any io.stat(path) returned found {
       path == out
         and not (found is some(stat)
@@ -76,15 +85,21 @@ pub fn save_copy(original: Original, out: Path, text: [u8]) fails SaveError | io
     }
   }
 
+  // A private column's copy is saved as private, unless something was just found at OUT.
+  claim before io.save_with(path, _, _) {
+    path == out
+      and (not original.is_private() or (last io.stat(seen) returned some(_) and seen == out))
+  }
+
+  // OUT is looked at before FILE, so that whatever another program puts under a name that they
+  // share is seen at FILE too.
   existing = io.stat(out)
-  original.protect(out, existing)
+  is_own_file = original.file is some(own) and own.is_at(out, existing)
   {
-    if existing is none and original.file is none {
-      create_whole(out, text)
-    } else {
-      replace_whole(out, text, original.is_private())
-    }
-  } catch cause {
+    plan = choose_plan(original, out, existing, is_own_file)
+    write_whole(plan, out, text)
+  } catch io.Error(cause) {
+    // Another program took the name that was free.
     if cause.reason is :exists { fail SaveError.already_there(out.display()) }
 
     // A disk can also fail in the last sync, when the copy has already taken the old file's place.
@@ -93,64 +108,93 @@ pub fn save_copy(original: Original, out: Path, text: [u8]) fails SaveError | io
   }
 }
 
-// Makes a private file at `out`, or where a link there leads. It fails if that name has been taken.
-fn create_whole(out: Path, text: [u8]) fails io.Error {
-  claim never uses files except [files.read, io.save_new_private]
+// Decides whether OUT is refused, created or replaced, and with which mode. A refusal is a failure.
+fn choose_plan(original: Original, out: Path, existing: io.Stat?, is_own_file: Bool) -> Plan
+    fails SaveError | io.Error {
+  if is_own_file { fail SaveError.own_file(out.display()) }
 
-  io.save_new_private(file_details.resolve_link(out), text)
+  // Standard input or a pipe may have come from any file, so none is replaced. /dev/null is
+  // allowed, since it only drops what it's given.
+  if original.file is none {
+    stat = existing else return :create_private_if_free
+    if stat.kind is not :char_device { fail SaveError.already_there(out.display()) }
+  }
+
+  if not original.is_private() { return :save_shared }
+
+  // This looks again, since another program may have made or removed OUT in the meantime.
+  if io.stat(out) is not none { return :replace_keeping_mode }
+
+  // The other plans refuse a file in /dev by themselves, but this one would write it in place.
+  if is_among_devices(out) { fail io.error(out, :invalid) }
+  :create_private
+}
+
+fn is_among_devices(path: Path) -> Bool fails io.Error {
+  target = file_details.resolve_link(path).display()
+  target.starts_with("/dev/") and not target.starts_with("/dev/shm/")
+}
+
+// Writes the file at `out`, or where a link there leads.
+fn write_whole(plan: Plan, out: Path, text: [u8]) fails io.Error {
+  claim before io.save_private(path, saved) { path == out and saved == text }
+  claim before io.save_new_private(path, saved, _) {
+    saved == text and last file_details.resolve_link(out) returned target and path == target
+  }
+
+  match plan {
+    :create_private_if_free => io.save_new_private(file_details.resolve_link(out), text)
+    :create_private => io.save_private(out, text)
+    :replace_keeping_mode => if not replace_unless_removed(out, text) { io.save_private(out, text) }
+
+    // Unlike io.save, this refuses a device, which could only be written a part at a time.
+    :save_shared => io.save_with(out, add => add(text))
+  }
 }
 
 data Removed {}
 
-// A file that's at `out` keeps its mode, so `is_private` only matters if there's none.
-fn replace_whole(out: Path, text: [u8], is_private: Bool) fails io.Error {
-  claim before io.save_with(path, _, _) {
-    path == out and (not is_private or (last io.stat(seen) returned some(_) and seen == out))
-  }
-
-  if is_private and io.stat(out) is none {
-    // A new file in /dev would be written in place, so it's refused, as the other saves refuse it.
-    target = file_details.resolve_link(out).display()
-    if target.starts_with("/dev/") and not target.starts_with("/dev/shm/") {
-      fail io.error(out, :invalid)
-    }
-
-    return io.save_private(out, text)
-  }
-
-  // Unlike io.save, this refuses a device, which could only be written a part at a time.
+// A save takes its mode from OUT as it begins. If another program has just removed OUT, that's a
+// mode that others could read, so this gives up before it writes anything, and returns false.
+fn replace_unless_removed(out: Path, text: [u8]) -> Bool fails io.Error {
   io.save_with(out, add => {
-    // If OUT was removed just before the save began, the hidden file has an ordinary mode.
-    if is_private and io.stat(out) is none { fail Removed {} }
+    if io.stat(out) is none { fail Removed {} }
     add(text)
   }) catch Removed {
-    io.save_private(out, text)
+    return false
   }
+
+  true
 }
 
-// Fails if `out` is the original, by any name, or can't be told from it.
-fn Original.protect(self, out: Path, existing: io.Stat?) fails SaveError | io.Error {
-  if @file is some(own) {
-    if own.is_at(out, existing) { fail SaveError.is_original(out.display()) }
-  } else if existing is some(stat) and stat.kind is not :char_device {  // /dev/null isn't replaced.
-    fail SaveError.already_there(out.display())
-  }
-}
-
-// Another program may have saved FILE since it was read, so this goes by its name as well. OUT is
-// looked at first, so that whatever turns up there in the meantime is seen at FILE too.
+// Whether `out` is FILE by any name, even if another program has saved FILE since it was read.
 fn OwnFile.is_at(self, out: Path, existing: io.Stat?) -> Bool fails io.Error {
-  if existing is some(stat) and @stat.is_same_file(stat) { return true }
-  has_its_name = if real_path_of(out) is some(real) {
-    real == @real_path or real == real_path_of(@path)
-  } else {
-    // An editor may move FILE aside while it saves, which leaves only the last names to compare.
-    real_path_of(@path) is none
-      and last_name(file_details.resolve_link(out).display())
-        .equals_no_case_ascii(last_name(@real_path))
-  }
+  @was_read_from(existing) or @is_named_by(out) or @has_newer_version_at(out)
+}
 
-  has_its_name or io.is_same_file(out, @path)
+// This catches the very file that was read, by any link, and wherever it has been moved.
+fn OwnFile.was_read_from(self, existing: io.Stat?) -> Bool {
+  existing is some(stat) and @stat.is_same_file(stat)
+}
+
+// An editor saves by putting a new file in the old one's place, so this goes by paths alone. If
+// FILE is a link, that may also change where it leads, so its old and new targets both count.
+fn OwnFile.is_named_by(self, out: Path) -> Bool fails io.Error {
+  real = real_path_of(out) else return @is_moved_from(out)
+  real == @real_path or real == real_path_of(@path)
+}
+
+// An editor may move FILE aside while it saves, which leaves only the last names to compare.
+fn OwnFile.is_moved_from(self, out: Path) -> Bool fails io.Error {
+  real_path_of(@path) is none
+    and last_name(file_details.resolve_link(out).display())
+      .equals_no_case_ascii(last_name(@real_path))
+}
+
+// This catches the file that's at FILE now, under a path that looks different. That may be a hard
+// link, or another spelling on a disk that ignores case.
+fn OwnFile.has_newer_version_at(self, out: Path) -> Bool fails io.Error {
+  io.is_same_file(out, @path)
 }
 
 fn real_path_of(path: Path) -> Text? fails io.Error {
