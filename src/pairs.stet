@@ -6,10 +6,11 @@ part proofs/pairs
 
 import ./amounts { Amount }
 import ./columns { Column }
+import ./kinds { Kind, Kinds }
 import ./packed { DigitCount }
 import ./repeats { Copies }
 import ./search { Fix, Shortfall }
-import ./slips { Correction, Kind, Kinds }
+import ./slips { Correction }
 import ./typing
 
 // The fix at `first` makes a pair with each of the fixes in `start..end`, which are on later lines.

@@ -2,10 +2,10 @@
 import io
 import ./amounts
 import ./columns { Column }
+import ./kinds { Kind, Kinds }
 import ./notation
 import ./pairs { Pairs }
 import ./search { Chain, Fix, Single }
-import ./slips { Kind, Kinds }
 
 pub type Outcome = balanced | explained | unexplained
 

@@ -3,10 +3,11 @@ part proofs/search
 
 import ./amounts { Amount, Change }
 import ./columns { Column }
+import ./kinds { Kind, Kinds }
 import ./misses
 import ./packed { DigitCount, max_value }
 import ./repeats
-import ./slips { Kind, Kinds }
+import ./slips
 import ./typing { is_basic_slip, is_any_short_slip, is_short_slip, is_slip, needs_two_slips }
 
 // The most that two short slips can change is the signs of two of the largest amounts.

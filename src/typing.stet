@@ -2,8 +2,8 @@
 // numbers, and runs forward, from the right amount to the typed one. The search does neither.
 part proofs/typing
 
+import ./kinds { Kind }
 import ./packed { Digits, PairPlace, Place, max_value, spelled }
-import ./slips { Kind }
 
 // Whether one slip of this kind turns the right amount into the typed one. Both are in units of the
 // last of that many decimal places, and may have any number of digits.

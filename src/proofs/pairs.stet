@@ -117,7 +117,7 @@ proof fn fix_is_listed(column: Column, is_wide: Bool, fixes: [Fix], wanted: Fix)
   prove every fix in fixes {
     if fix.row == wanted.row and fix.change == wanted.change { fix == wanted }
   } by {
-    slips.same_kinds(fix.kinds, wanted.kinds)
+    kinds.same_kinds(fix.kinds, wanted.kinds)
   }
 }
 

@@ -88,8 +88,3 @@ proof fn keeps_sign(query: Query, digits: Digits) {
   packed.spelling_is_unique(digits, 0)
   packed.spelling_is_unique(query.typed.digits, 0)
 }
-
-pub proof fn same_kinds(kinds: Kinds, others: Kinds) {
-  require every kind: Kind { kinds.has(kind) == others.has(kind) }
-  claim kinds == others
-}
