@@ -151,7 +151,7 @@ pub fn singles(column: Column, is_wide: Bool) -> List<Single> {
     invariant is_group(found, false, row) and is_group(missed_keys, true, row)
 
     right = entry.amount.value() + column.shortfall()
-    var kinds = typing_kinds(right, entry.amount, column.decimals, is_wide)
+    var kinds = tried_slip_kinds(right, entry.amount, column.decimals, is_wide)
     original = if is_wide and right == 0 { copies[row].original(row) } else { none }
     if original is not none { kinds = kinds.adding(:repeat) }
     if kinds.is_empty() { continue }
@@ -189,16 +189,16 @@ spec fn Single.ranks_above(self, other: Single) -> Bool {
   if @kinds.has_only_missed_keys() == is_last { @row < other.row } else { is_last }
 }
 
-// Returns the kinds of slip that the search tries, and that turn the right amount into the typed
-// one.
-fn typing_kinds(right: i128, typed: Amount, decimals: DigitCount, is_wide: Bool) -> Kinds {
+// Returns the kinds that the search tries for a single slip, and that turn the right amount into
+// the typed one. A repeat isn't among them, since that depends on the other lines.
+fn tried_slip_kinds(right: i128, typed: Amount, decimals: DigitCount, is_wide: Bool) -> Kinds {
   require right > i128.min_value()
   claim every kind: Kind {
     result.has(kind)
       == ((is_wide or kind.is_basic) and is_slip(kind, right, typed.value(), decimals))
   }
 
-  var kinds = slips.kinds_between(right, typed, decimals)
+  var kinds = slips.basic_slip_kinds(right, typed, decimals)
   if not is_wide { return kinds }
   value = typed.value()
   if misses.is_wrong_digit(right, value, decimals) { kinds = kinds.adding(:wrong_digit) }
@@ -231,7 +231,7 @@ pub fn chains(column: Column, is_wide: Bool) -> List<Chain> {
   var found = List<Chain>()
   for row, entry in column.entries {
     right = entry.amount.value() + change
-    if not typing_kinds(right, entry.amount, column.decimals, is_wide).is_empty() { continue }
+    if not tried_slip_kinds(right, entry.amount, column.decimals, is_wide).is_empty() { continue }
     if find_chain(row, entry.amount, column.decimals, change) is some(chain) { found.push(chain) }
   }
 
@@ -253,10 +253,10 @@ fn find_chain(row: Size, typed: Amount, decimals: DigitCount, change: Shortfall)
 
     halfway = correction.right
     step = halfway.value() - typed.value()
-    kinds = slips.kinds_for(halfway, decimals, change - step)
+    kinds = slips.short_slip_kinds(halfway, decimals, change - step)
     if kinds.is_empty() { continue }
     if best is some(other) and is_smaller(other.first.change, step) { continue }
-    first = Fix { row, change: step, kinds: slips.kinds_for(typed, decimals, step) }
+    first = Fix { row, change: step, kinds: slips.short_slip_kinds(typed, decimals, step) }
     best = Chain { first, second: Fix { row, change: change - step, kinds } }
   }
 

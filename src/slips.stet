@@ -21,14 +21,17 @@ type Query { typed: Amount, decimals: DigitCount, wanted: Int?, sieve: Sieve }
     none => @sieve == sieves.everything
   }
 
-// Returns the basic slips that would turn the right amount, however long, into the typed one.
-pub fn kinds_between(right: i128, typed: Amount, decimals: DigitCount) -> Kinds {
+// Returns the basic kinds of slip that would turn the right amount, however long, into the typed
+// one. To include the kinds of a wide search, call search.tried_slip_kinds.
+pub fn basic_slip_kinds(right: i128, typed: Amount, decimals: DigitCount) -> Kinds {
   require right > i128.min_value()
   claim every kind: Kind {
     result.has(kind) == (kind.is_basic and is_slip(kind, right, typed.value(), decimals))
   }
 
-  if Value.of(right) is some(short) { return kinds_for(typed, decimals, short - typed.value()) }
+  if Value.of(right) is some(short) {
+    return short_slip_kinds(typed, decimals, short - typed.value())
+  }
 
   // It's too long to pack, so the slip shortened it. Only a shifted point can do that, or a swap
   // that put a zero in front of the sixteen digits that are left.
@@ -62,7 +65,8 @@ fn has_zeros_added(longer: i128, shorter: Int) -> Bool {
 }
 
 // Returns the kinds of short slip whose correction would change the typed amount by just this much.
-pub fn kinds_for(typed: Amount, decimals: DigitCount, change: Change) -> Kinds {
+// A short slip is a basic one whose correction can be packed, as each slip of a pair has to be.
+pub fn short_slip_kinds(typed: Amount, decimals: DigitCount, change: Change) -> Kinds {
   claim every kind: Kind {
     result.has(kind) == is_short_slip(kind, typed.value() + change, typed.value(), decimals)
   }

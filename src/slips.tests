@@ -56,7 +56,7 @@ test "every mistyping of an amount up to 20.00 can be undone" {
 
 fn expect_model_kinds(typed: Int, decimals: DigitCount) {
   for right in model.corrections(typed, decimals) {
-    kinds = kinds_for(amount_of(typed), decimals, right - typed)
+    kinds = short_slip_kinds(amount_of(typed), decimals, right - typed)
     expect Kind.all.filter(kind => kinds.has(kind)).map(kind => copy kind.label)
       == model.slips_between(right, typed, decimals)
   }
@@ -81,7 +81,7 @@ test "the remainders rule out no slip in any amount up to 1,000.00" {
   for value in -1000_00..=1000_00 {
     typed = amount_of(value)
     for Correction { kind, right } in corrections(typed, 2) {
-      expect kinds_for(typed, 2, right.value() - value).has(kind)
+      expect short_slip_kinds(typed, 2, right.value() - value).has(kind)
     }
   }
 }
