@@ -127,7 +127,7 @@ inline fn find(query: Query) -> List<Correction> {
 inline fn add_swaps(edit found: List<Correction>, query: Query) {
   proved require query.typed.digits != 0
   claim extends(found, old found, query)
-  claim tried_swaps(found, query, 15)
+  claim tried_swaps(found, query, max_digits - 1)
 
   if not query.sieve.swaps { return }
 
@@ -141,13 +141,15 @@ inline fn add_swaps(edit found: List<Correction>, query: Query) {
     }
   }
 
-  prove every place in packed.width(digits)..15 { packed.swap_pair(digits, place) == digits }
+  prove every place in packed.width(digits)..max_digits - 1 {
+    packed.swap_pair(digits, place) == digits
+  }
 }
 
 inline fn add_shifts(edit found: List<Correction>, query: Query) {
   proved require query.typed.digits != 0
   claim extends(found, old found, query)
-  claim tried_left_shifts(found, query, 16) and tried_right_shifts(found, query, 16)
+  claim tried_left_shifts(found, query, max_digits) and tried_right_shifts(found, query, max_digits)
 
   sieve = query.sieve
   if not (sieve.odd_shifts or sieve.even_shifts) { return }
@@ -162,7 +164,8 @@ inline fn add_shifts(edit found: List<Correction>, query: Query) {
   }
 
   for count in 1..max_digits {
-    invariant tried_left_shifts(found, query, 16) and tried_right_shifts(found, query, count)
+    invariant tried_left_shifts(found, query, max_digits)
+      and tried_right_shifts(found, query, count)
 
     smaller = packed.shift_right(query.typed.digits, count) else break
     if not sieve.allows_shift(count) { continue }
@@ -174,7 +177,7 @@ inline fn add_shifts(edit found: List<Correction>, query: Query) {
 inline fn add_doubles(edit found: List<Correction>, query: Query) {
   proved require query.typed.digits != 0
   claim extends(found, old found, query)
-  claim tried_removals_from_left(found, query, 15)
+  claim tried_removals_from_left(found, query, max_digits - 1)
   claim tried_removals_from_right(found, query, query.decimals - 1)
 
   digits = query.typed.digits
@@ -190,7 +193,7 @@ inline fn add_doubles(edit found: List<Correction>, query: Query) {
     add(edit found, query, :doubled_digit, query.with_digits(shorter))
   }
 
-  prove every place in max(packed.width(digits) - 1, 0)..15 {
+  prove every place in max(packed.width(digits) - 1, 0)..max_digits - 1 {
     packed.digit(digits, place) != packed.digit(digits, place + 1)
       or packed.remove_closing_from_left(digits, place) == digits
   } by {
@@ -199,7 +202,7 @@ inline fn add_doubles(edit found: List<Correction>, query: Query) {
 
   // After a point that was typed, it pushed the rest to the right instead: 12.5 became 12.55.
   for place in 0..query.decimals - 1 {
-    invariant tried_removals_from_left(found, query, 15)
+    invariant tried_removals_from_left(found, query, max_digits - 1)
     invariant tried_removals_from_right(found, query, place)
 
     if not may_be_doubled(digits, place, query.sieve) { continue }

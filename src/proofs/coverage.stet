@@ -17,7 +17,7 @@ spec fn has_tried(found: [Correction], query: Query, kind: Kind, right: Amount) 
 
 // Each of these says that a loop of the search has tried all that the sieve allows, up to `end`.
 spec fn tried_swaps(found: [Correction], query: Query, end: Int) -> Bool {
-  every place in 0..min(end, 15) {
+  every place in 0..min(end, max_digits - 1) {
     right = packed.swap_pair(query.typed.digits, place)
     if query.sieve.swaps and right != query.typed.digits {
       has_tried(found, query, :swapped_pair, query.with_digits(right))
@@ -26,7 +26,7 @@ spec fn tried_swaps(found: [Correction], query: Query, end: Int) -> Bool {
 }
 
 spec fn tried_left_shifts(found: [Correction], query: Query, end: Int) -> Bool {
-  every count in 1..min(end, 16) {
+  every count in 1..min(end, max_digits) {
     if query.sieve.allows_shift(count)
         and packed.shift_left(query.typed.digits, count) is some(right) {
       has_tried(found, query, :shifted_point, query.with_digits(right))
@@ -35,7 +35,7 @@ spec fn tried_left_shifts(found: [Correction], query: Query, end: Int) -> Bool {
 }
 
 spec fn tried_right_shifts(found: [Correction], query: Query, end: Int) -> Bool {
-  every count in 1..min(end, 16) {
+  every count in 1..min(end, max_digits) {
     if query.sieve.allows_shift(count)
         and packed.shift_right(query.typed.digits, count) is some(right) {
       has_tried(found, query, :shifted_point, query.with_digits(right))
@@ -44,7 +44,7 @@ spec fn tried_right_shifts(found: [Correction], query: Query, end: Int) -> Bool 
 }
 
 spec fn tried_removals_from_left(found: [Correction], query: Query, end: Int) -> Bool {
-  every place in 0..min(end, 15) {
+  every place in 0..min(end, max_digits - 1) {
     right = packed.remove_closing_from_left(query.typed.digits, place)
     if may_be_doubled(query.typed.digits, place, query.sieve) and right != query.typed.digits {
       has_tried(found, query, :doubled_digit, query.with_digits(right))
@@ -53,7 +53,7 @@ spec fn tried_removals_from_left(found: [Correction], query: Query, end: Int) ->
 }
 
 spec fn tried_removals_from_right(found: [Correction], query: Query, end: Int) -> Bool {
-  every place in 0..min(end, 15) {
+  every place in 0..min(end, max_digits - 1) {
     right = packed.remove_closing_from_right(query.typed.digits, place)
     if may_be_doubled(query.typed.digits, place, query.sieve) and right != query.typed.digits {
       has_tried(found, query, :doubled_digit, query.with_digits(right))
@@ -63,10 +63,10 @@ spec fn tried_removals_from_right(found: [Correction], query: Query, end: Int) -
 
 spec fn tried_all(found: [Correction], query: Query) -> Bool {
   reversed = Amount { ..query.typed, is_negative: not query.typed.is_negative }
-  tried_swaps(found, query, 15)
-    and tried_left_shifts(found, query, 16)
-    and tried_right_shifts(found, query, 16)
-    and tried_removals_from_left(found, query, 15)
+  tried_swaps(found, query, max_digits - 1)
+    and tried_left_shifts(found, query, max_digits)
+    and tried_right_shifts(found, query, max_digits)
+    and tried_removals_from_left(found, query, max_digits - 1)
     and tried_removals_from_right(found, query, query.decimals - 1)
     and (not query.sieve.sign or has_tried(found, query, :reversed_sign, reversed))
 }
@@ -125,12 +125,12 @@ proof fn swap_is_found(found: [Correction], query: Query, right: Int) {
   spec digits = query.typed.digits
   spec is_found = lists(found, :swapped_pair, right)
 
-  require tried_swaps(found, query, 15), query.seeks(:swapped_pair, right)
+  require tried_swaps(found, query, max_digits - 1), query.seeks(:swapped_pair, right)
 
   claim is_found
 
   typing.short_slip_is_within(right.abs(), packed.spelled(digits))
-  prove every place in 0..15 {
+  prove every place in 0..max_digits - 1 {
     if typing.is_swap(right.abs(), packed.spelled(digits), place) { is_found }
   } by {
     moved = packed.swap_pair(digits, place)
@@ -145,13 +145,13 @@ proof fn shift_is_found(found: [Correction], query: Query, right: Int) {
   spec digits = query.typed.digits
   spec is_found = lists(found, :shifted_point, right)
 
-  require tried_left_shifts(found, query, 16), tried_right_shifts(found, query, 16)
+  require tried_left_shifts(found, query, max_digits), tried_right_shifts(found, query, max_digits)
   require query.seeks(:shifted_point, right)
 
   claim is_found
 
   typing.short_slip_is_within(right.abs(), packed.spelled(digits))
-  prove every count in 1..16 {
+  prove every count in 1..max_digits {
     if typing.is_shift(packed.spelled(digits), right.abs(), count) { is_found }
   } by {
     typing.left_shift_undoes(digits, count, right.abs())
@@ -161,7 +161,7 @@ proof fn shift_is_found(found: [Correction], query: Query, right: Int) {
     }
   }
 
-  prove every count in 1..16 {
+  prove every count in 1..max_digits {
     if typing.is_shift(right.abs(), packed.spelled(digits), count) { is_found }
   } by {
     typing.right_shift_undoes(digits, count, right.abs())
@@ -176,14 +176,14 @@ proof fn double_is_found(found: [Correction], query: Query, right: Int) {
   spec digits = query.typed.digits
   spec is_found = lists(found, :doubled_digit, right)
 
-  require tried_removals_from_left(found, query, 15)
+  require tried_removals_from_left(found, query, max_digits - 1)
   require tried_removals_from_right(found, query, query.decimals - 1)
   require query.seeks(:doubled_digit, right)
 
   claim is_found
 
   typing.short_slip_is_within(right.abs(), packed.spelled(digits))
-  prove every place in 0..15 {
+  prove every place in 0..max_digits - 1 {
     if typing.is_double_leftward(right.abs(), packed.spelled(digits), place) { is_found }
   } by {
     moved = packed.remove_closing_from_left(digits, place)
