@@ -1,4 +1,4 @@
-import ./model { AnyDecimals, WideSample }
+import ./model { AnyDecimals, AnySample }
 
 // One of the ways to type an amount on a line.
 data Style { has_commas: Bool, has_trailing_zeros: Bool, has_parentheses: Bool, after_blank: Bool }
@@ -11,8 +11,8 @@ fn styled(value: Int, decimals: Int, style: Style) -> Text {
 }
 
 test "amounts keep their values and their lines, however each is typed" (
-  rows: List<(WideSample, Style)>,
-  expected: WideSample,
+  rows: List<(AnySample, Style)>,
+  expected: AnySample,
   decimals: AnyDecimals,
 ) {
   var builder = Builder.new(model.text_of(expected.value(), decimals))

@@ -3,7 +3,7 @@ import file_details
 import sim
 import server/scenarios { CommandResult, read_file, run_command, start_command, write_file }
 import ./amounts
-import ./model { WideSample }
+import ./model { AnySample }
 
 const receipts = "12.50\n19.05\n\n240.00\n"
 
@@ -27,7 +27,7 @@ test "a column that's right, from a file or standard input" with scenarios {
 }
 
 // One line of a column that was exported or pasted, where amounts are often lined up by spaces.
-data Row { sample: WideSample, indent: u8, has_cr: Bool, after_blank: Bool }
+data Row { sample: AnySample, indent: u8, has_cr: Bool, after_blank: Bool }
 
 test "every line of the input counts in full, however it's laid out" (
   rows: List<Row>,
@@ -785,7 +785,7 @@ test "one of just 16 digits is saved, and read back" with scenarios {
 }
 
 test "a copy of any size is read back as expected, or refused for having over 16 digits" (
-  sample: WideSample,
+  sample: AnySample,
   decimals: model.AnyDecimals,
 ) with scenarios {
   // The first amount's point has slipped, and it should cancel the other ten.

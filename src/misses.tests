@@ -1,4 +1,4 @@
-import ./model { AnyDecimals, Decimals, Sample, WideSample }
+import ./model { AnyDecimals, Decimals, Sample, AnySample }
 
 fn names(right: i128, typed: Value, decimals: DigitCount = 2) -> List<Text> {
   var found = List<Text>()
@@ -51,7 +51,7 @@ test "missed keys are the model's" (right: Sample, decimals: Decimals) {
 }
 
 test "so they are for any digits and decimal places, and for seventeen digits" (
-  right: WideSample,
+  right: AnySample,
   decimals: AnyDecimals,
 ) {
   expect_model_names(each(right.value(), right.value() * 10 + 7), decimals)

@@ -20,14 +20,14 @@ pub fn Sample.value(self, max_size: Size = 16) -> Int {
   if @is_negative { -number } else { number }
 }
 
-// A WideSample has any digits, and any length up to the longest that's accepted.
-pub data WideSample { digits: [Digit; 16], size: Length, is_negative: Bool }
+// An AnySample has any digits, and any length up to the longest that's accepted.
+pub data AnySample { digits: [Digit; 16], size: Length, is_negative: Bool }
 
 pub type Digit = Int where 0 <= it <= 9
 pub type Length = Int where 1 <= it <= 16
 pub type AnyDecimals = Int where 2 <= it <= 16
 
-pub fn WideSample.value(self, max_size: Size = 16) -> Int {
+pub fn AnySample.value(self, max_size: Size = 16) -> Int {
   var number = 0
   for digit in @digits.first_items(min(@size, max_size)) { number = number * 10 + digit }
   if @is_negative { -number } else { number }

@@ -28,7 +28,7 @@ pub type Pairs {
   }
 
 // Whether these fixes undo slips on two lines, in this order, and together put a wrong total right.
-pub spec fn fits(column: Column, is_wide: Bool, first: Fix, second: Fix) -> Bool {
+pub spec fn fits_as_pair(column: Column, is_wide: Bool, first: Fix, second: Fix) -> Bool {
   column.total != column.expected
     and first.row < second.row
     and can_pair(column, is_wide, first, second.row)
@@ -49,7 +49,9 @@ spec fn strikes_out(column: Column, fix: Fix) -> Bool {
 pub spec fn Pairs.all_fit(self, column: Column, is_wide: Bool) -> Bool {
   (@matches.is_empty() or not is_wide or repeats.lists_copies(@copies, column))
     and every found in @matches {
-      every at in found.start..found.end { fits(column, is_wide, @fixes[found.first], @fixes[at]) }
+      every at in found.start..found.end {
+        fits_as_pair(column, is_wide, @fixes[found.first], @fixes[at])
+      }
     }
 }
 
@@ -72,7 +74,7 @@ pub fn find(column: Column, is_wide: Bool) -> Pairs {
   // If the total is wrong, no pair that fits is left out.
   claim every first: Fix {
     every second: Fix {
-      if fits(column, is_wide, first, second) { result.has(first, second) }
+      if fits_as_pair(column, is_wide, first, second) { result.has(first, second) }
     }
   }
 
@@ -96,7 +98,7 @@ pub fn find(column: Column, is_wide: Bool) -> Pairs {
   pairs = Pairs { fixes, matches, copies }
   prove every first: Fix {
     every second: Fix {
-      if fits(column, is_wide, first, second) { pairs.has(first, second) }
+      if fits_as_pair(column, is_wide, first, second) { pairs.has(first, second) }
     }
   } by {
     pair_is_matched(column, is_wide, pairs, first, second)

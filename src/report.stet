@@ -51,7 +51,9 @@ pub proof fn widening_loses_nothing(column: Column, row: Int, right: Int, first:
     is_wide_single or search.fits_as_chain(column, true, row, right)
   }
 
-  claim if pairs.fits(column, false, first, second) { pairs.fits(column, true, first, second) }
+  claim if pairs.fits_as_pair(column, false, first, second) {
+    pairs.fits_as_pair(column, true, first, second)
+  }
 }
 
 spec fn has_single(column: Column, is_wide: Bool) -> Bool {
@@ -62,7 +64,7 @@ spec fn has_single(column: Column, is_wide: Bool) -> Bool {
 
 spec fn has_pair(column: Column, is_wide: Bool) -> Bool {
   (any first: Fix {
-    any second: Fix { pairs.fits(column, is_wide, first, second) }
+    any second: Fix { pairs.fits_as_pair(column, is_wide, first, second) }
   })
     or any row in 0..column.entries.size {
       any right: Int { search.fits_as_chain(column, is_wide, row, right) }
@@ -96,7 +98,7 @@ spec fn has_printed_chains(column: Column, is_wide: Bool) -> Bool {
 spec fn has_printed_pairs(column: Column, is_wide: Bool) -> Bool {
   every first: Fix {
     every second: Fix {
-      if pairs.fits(column, is_wide, first, second) { has_printed_pair(first, second) }
+      if pairs.fits_as_pair(column, is_wide, first, second) { has_printed_pair(first, second) }
     }
   }
 }
@@ -155,7 +157,7 @@ fn write_pairs(
 
   prove if found.matches.size > 0 { has_pair(column, is_wide) } by {
     range = found.matches[0]
-    prove pairs.fits(column, is_wide, found.fixes[range.first], found.fixes[range.start])
+    prove pairs.fits_as_pair(column, is_wide, found.fixes[range.first], found.fixes[range.start])
   }
 
   print(heading(count, "pair of slips", "pairs of slips"), add)
@@ -268,7 +270,7 @@ fn pair_line(
   second: Fix,
   originals: (Size?, Size?),
 ) -> Text {
-  proved require pairs.fits(column, is_wide, first, second)
+  proved require pairs.fits_as_pair(column, is_wide, first, second)
   proved require search.names_original(column, first.row, second.row, first.kinds, originals.0)
   proved require search.names_original(column, second.row, first.row, second.kinds, originals.1)
   claim if first.kinds.has(:repeat) { leaves_a_copy(column, first.row, second.row) }

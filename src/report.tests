@@ -1,5 +1,5 @@
 // These tests compare all that's suggested with the model's suggestions.
-import ./model { AnyDecimals, Decimals, Sample, WideSample }
+import ./model { AnyDecimals, Decimals, Sample, AnySample }
 
 fn column_of(values: [Int], expected: Int, decimals: Int) -> Column {
   var builder = columns.Builder.new(model.text_of(expected, decimals))
@@ -80,11 +80,11 @@ test "two planted slips get just the model's suggestions" (
     == model_suggestions(typed, right.sum(), decimals)
 }
 
-type WideSamples = List<WideSample> where 1 <= it.size <= 6
+type AnySamples = List<AnySample> where 1 <= it.size <= 6
 type Plants = List<Plant> where 1 <= it.size <= 2
 
 test "slips among any digits and decimal places get just the model's suggestions" (
-  samples: WideSamples,
+  samples: AnySamples,
   plants: Plants,
   decimals: AnyDecimals,
 ) {
@@ -96,7 +96,7 @@ test "slips among any digits and decimal places get just the model's suggestions
 }
 
 test "so do two slips in an amount of up to sixteen digits" (
-  sample: WideSample,
+  sample: AnySample,
   plants: (Plant, Plant),
   decimals: AnyDecimals,
 ) {
@@ -108,7 +108,7 @@ test "so do two slips in an amount of up to sixteen digits" (
 }
 
 test "a slip is found wherever it turns a long amount into one of at most sixteen digits" (
-  sample: WideSample,
+  sample: AnySample,
   decimals: AnyDecimals,
 ) {
   // These are the sample's digits with a zero after the first, or with zeros at the end.
@@ -219,7 +219,7 @@ test "each set of kinds is named in full, and in order" {
 }
 
 test "the summary, the counts and the outcome agree with the model" (
-  samples: WideSamples,
+  samples: AnySamples,
   plants: Plants,
   stray: Sample,
   decimals: AnyDecimals,
@@ -254,6 +254,7 @@ test "the summary, the counts and the outcome agree with the model" (
   expect outcome == if single_count + pair_count == 0 { Outcome.unexplained } else { :explained }
 }
 
+// A slip of any kind that --wide looks for.
 type WidePlant = basic(Plant) | missed_key(Plant) | repeat(Plant)
 type WidePlants = List<WidePlant> where 1 <= it.size <= 2
 
@@ -298,7 +299,7 @@ test "a wide search for planted slips" (samples: Samples, plants: WidePlants, de
 }
 
 test "a wide search among any digits and decimal places" (
-  samples: WideSamples,
+  samples: AnySamples,
   plants: WidePlants,
   decimals: AnyDecimals,
 ) {

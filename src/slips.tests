@@ -1,4 +1,4 @@
-import ./model { AnyDecimals, Decimals, Sample, WideSample }
+import ./model { AnyDecimals, Decimals, Sample, AnySample }
 
 fn amount_of(value: Int) -> Amount { amounts.parse("{value}").amount }
 
@@ -33,7 +33,7 @@ test "the corrections are the model's" (typed: Sample, decimals: Decimals) {
 }
 
 test "the corrections are the model's for any digits and decimal places" (
-  typed: WideSample,
+  typed: AnySample,
   decimals: AnyDecimals,
 ) {
   expect corrections_of(typed.value(), decimals) == model_corrections_of(typed.value(), decimals)
@@ -66,7 +66,7 @@ test "the remainders never rule out a slip that fits" (sample: Sample, decimals:
   expect_model_kinds(sample.value(), decimals)
 }
 
-test "nor do they for any digits and decimal places" (sample: WideSample, decimals: AnyDecimals) {
+test "nor do they for any digits and decimal places" (sample: AnySample, decimals: AnyDecimals) {
   expect_model_kinds(sample.value(), decimals)
 }
 

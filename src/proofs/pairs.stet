@@ -63,14 +63,16 @@ spec fn matches_all(matches: [Match], fixes: [Fix], shortfall: Int, end: Int) ->
 spec fn match_fits(fixes: [Fix], found: Match, column: Column, is_wide: Bool) -> Bool {
   found.first < fixes.size
     and found.start < found.end <= fixes.size
-    and every at in found.start..found.end { fits(column, is_wide, fixes[found.first], fixes[at]) }
+    and every at in found.start..found.end {
+      fits_as_pair(column, is_wide, fixes[found.first], fixes[at])
+    }
 }
 
 // Whether every two of the fixes that fit are matched.
 spec fn matches_fitting(matches: [Match], fixes: [Fix], column: Column, is_wide: Bool) -> Bool {
   every i in 0..fixes.size {
     every j in 0..fixes.size {
-      if fits(column, is_wide, fixes[i], fixes[j]) { covers(matches, i, j) }
+      if fits_as_pair(column, is_wide, fixes[i], fixes[j]) { covers(matches, i, j) }
     }
   }
 }
@@ -78,7 +80,7 @@ spec fn matches_fitting(matches: [Match], fixes: [Fix], column: Column, is_wide:
 // Whether those of the match's pairs that fit have been kept, up to `end`.
 spec fn keeps_fitting(kept: [Match], found: Match, end: Int, fixes: [Fix], column: Column) -> Bool {
   found.first < fixes.size and end <= fixes.size and every at in found.start..end {
-    if fits(column, true, fixes[found.first], fixes[at]) { covers(kept, found.first, at) }
+    if fits_as_pair(column, true, fixes[found.first], fixes[at]) { covers(kept, found.first, at) }
   }
 }
 
@@ -99,7 +101,7 @@ proof fn pair_is_matched(column: Column, is_wide: Bool, pairs: Pairs, first: Fix
   require not is_wide or has_repeats(fixes, column, column.entries.size)
   require has_all(fixes, column, column.entries.size)
   require matches_fitting(pairs.matches, fixes, column, is_wide)
-  require fits(column, is_wide, first, second)
+  require fits_as_pair(column, is_wide, first, second)
 
   claim pairs.has(first, second)
 
@@ -127,7 +129,7 @@ proof fn fits_by_sum(column: Column, is_wide: Bool, fixes: [Fix]) {
   require every fix in fixes { can_pair(column, is_wide, fix, fix.row) }
   claim every first in fixes {
     every second in fixes {
-      fits(column, is_wide, first, second)
+      fits_as_pair(column, is_wide, first, second)
         == (first.row < second.row
           and first.change + second.change == column.expected - column.total
           and (not second.kinds.has(:repeat) or repeats.is_repeat(column, second.row, first.row)))
