@@ -37,6 +37,9 @@ Options is cli.Cli {
   save as "--save OUT"
 }
 
+// Reads the column for a report, a line at a time. That way its text is never held in memory, and a
+// bad line is refused before the input has ended. A copy needs every byte, so it's read whole, and
+// goes through read_lines in mending.stet instead. Both give their lines to a columns.Builder.
 fn read_column(options: Options) -> Column {
   claim if succeeds {
     result.source.total == options.total and columns.Builder.add_line never failed

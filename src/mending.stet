@@ -118,6 +118,9 @@ fn split_mark(text: [u8]) -> ([u8], [u8]) {
   (text[..size], text[size..])
 }
 
+// A report has its own reader, read_column in main.stet, which drops the byte-order mark and the
+// line endings as it goes. A copy has to keep those, and its claims are about the whole text's
+// lines.
 fn read_lines(lines: [[u8]], total: [u8]) -> Column fails ColumnError {
   claim if succeeds {
     result.source.total == total and result.source.lines == lines
