@@ -1,8 +1,7 @@
 // A column of amounts, with the total that it should have. Nothing can change one once it's made.
-part proofs/columns
 
 import ./amounts { Amount, Typed, Value }
-import ./notation { decimals_of, is_amount, means, units_of }
+import ./notation { decimals_of, is_amount, is_blank, is_too_long, means, units_of }
 import ./packed { DigitCount }
 
 const min_decimals = 2
@@ -64,21 +63,10 @@ spec fn Source.needs(self, decimals: Int) -> Bool {
     or any text in @lines { decimals == decimals_of(text) }
 }
 
-// Whether something that was typed has too many digits at this many decimal places.
-spec fn Source.outgrows(self, decimals: Int) -> Bool {
-  is_too_long(@total, decimals) or any text in @lines { is_too_long(text, decimals) }
-}
-
-spec fn is_too_long(text: [u8], decimals: Int) -> Bool {
-  (units_of(text) * pow10(decimals - decimals_of(text))).abs() > packed.max_value
-}
-
 // Whether it would be too long in any column, whatever else was typed.
 spec fn is_too_long_alone(text: [u8]) -> Bool {
   is_too_long(text, max(min_decimals, decimals_of(text)))
 }
-
-spec fn is_blank(text: [u8]) -> Bool { text.trim().is_empty() }
 
 spec fn reads_as(text: [u8], typed: Typed) -> Bool {
   is_amount(text) and typed.amount.value() == units_of(text) and typed.decimals == decimals_of(text)
@@ -153,8 +141,14 @@ pub fn Builder.add_line(edit self, text: [u8]) fails ColumnError {
 
 pub fn Builder.finish(self) -> Column fails ColumnError {
   claim if succeeds { result.source == @source and @source.needs(result.decimals) }
+
+  // It only fails if something is too long at the decimal places that the column needs.
   claim if fails {
-    any decimals: DigitCount { @source.needs(decimals) and @source.outgrows(decimals) }
+    any decimals: DigitCount {
+      @source.needs(decimals)
+        and (is_too_long(@source.total, decimals)
+          or any text in @source.lines { is_too_long(text, decimals) })
+    }
   }
 
   claim every most: Int {
@@ -185,10 +179,11 @@ pub fn Builder.finish(self) -> Column fails ColumnError {
   decimals = widest.decimals
   prove every most: Int {
     if most >= min_decimals and notation.is_readable(@source.lines, @source.total, most) {
-      not @source.outgrows(decimals)
+      not is_too_long(@source.total, decimals)
+        and every text in @source.lines { not is_too_long(text, decimals) }
     }
   } by {
-    readable_fits(@source, most, decimals)
+    notation.fewer_places_are_shorter(@source.lines, @source.total, most, decimals)
   }
 
   expected = pad(@expected, :total, widest)

@@ -50,15 +50,22 @@ pub spec fn decimals_of(text: [u8]) -> Int {
   if text.find('.') is some(point) { digits_in(text[point + 1..]).size } else { 0 }
 }
 
-// Whether the text is exactly this many units of the last of that many decimal places.
-pub spec fn means(text: [u8], units: Int, decimals: Int) -> Bool {
-  decimals >= decimals_of(text) and units == units_of(text) * pow10(decimals - decimals_of(text))
-}
-
 // The amount in units of the last of that many decimal places. A blank line counts as zero.
 pub spec fn value_of(text: [u8], decimals: Int) -> Int {
   units_of(text) * pow10(decimals - decimals_of(text))
 }
+
+// Whether the text is exactly this many units of the last of that many decimal places.
+pub spec fn means(text: [u8], units: Int, decimals: Int) -> Bool {
+  decimals >= decimals_of(text) and units == value_of(text, decimals)
+}
+
+// Whether the amount has more than 16 digits when it's padded to that many decimal places.
+pub spec fn is_too_long(text: [u8], decimals: Int) -> Bool {
+  value_of(text, decimals).abs() > max_value
+}
+
+pub spec fn is_blank(line: [u8]) -> Bool { line.trim().is_empty() }
 
 // Whether the amounts on these lines add up to exactly the total, with no more places than that.
 pub spec fn adds_up(lines: [[u8]], total: [u8], decimals: Int) -> Bool {
@@ -66,14 +73,14 @@ pub spec fn adds_up(lines: [[u8]], total: [u8], decimals: Int) -> Bool {
     and every line in lines { decimals_of(line) <= decimals }
 }
 
-// Whether the total and every line that isn't blank are amounts, which still fit in 16 digits when
-// they're padded to that many decimal places.
+// Whether the total and every line that isn't blank can be read with that many decimal places.
 pub spec fn is_readable(lines: [[u8]], total: [u8], decimals: Int) -> Bool {
-  fits(total, decimals) and every line in lines { line.trim().is_empty() or fits(line, decimals) }
+  is_readable_amount(total, decimals)
+    and every line in lines { is_blank(line) or is_readable_amount(line, decimals) }
 }
 
-pub spec fn fits(text: [u8], decimals: Int) -> Bool {
-  is_amount(text) and decimals_of(text) <= decimals and value_of(text, decimals).abs() <= max_value
+pub spec fn is_readable_amount(text: [u8], decimals: Int) -> Bool {
+  is_amount(text) and decimals_of(text) <= decimals and not is_too_long(text, decimals)
 }
 
 // Whether it has only the characters that an amount is printed with.

@@ -106,8 +106,8 @@ proof fn copy_is_readable(column: Column, row: Int, amount: [u8]) {
   only_the_amount_counts(column.source.lines[at], amount)
   amounts.spaces_are_ignored(corrected)
   prove notation.is_amount(corrected)
-  prove notation.fits(corrected, column.decimals)
+  prove notation.is_readable_amount(corrected, column.decimals)
   prove every line in column.source.lines {
-    line.trim().is_empty() or notation.fits(line, column.decimals)
+    notation.is_blank(line) or notation.is_readable_amount(line, column.decimals)
   }
 }

@@ -25,6 +25,24 @@ pub proof fn parts_join(whole: [u8], fraction: [u8]) {
 }
 
 pub proof fn blank_is_zero(line: [u8]) {
-  require line.trim().is_empty()
+  require is_blank(line)
   claim units_of(line) == 0 and decimals_of(line) == 0
+}
+
+// What can be read with some number of decimal places isn't too long with fewer.
+pub proof fn fewer_places_are_shorter(lines: [[u8]], total: [u8], most: Int, decimals: Int) {
+  require is_readable(lines, total, most), decimals <= most
+  claim not is_too_long(total, decimals)
+  claim every line in lines { not is_too_long(line, decimals) } by {
+    if is_blank(line) { blank_is_zero(line) } else { padding_grows(line, decimals, most) }
+  }
+
+  padding_grows(total, decimals, most)
+}
+
+proof fn padding_grows(text: [u8], decimals: Int, most: Int) {
+  require is_readable_amount(text, most), decimals <= most
+  claim not is_too_long(text, decimals)
+
+  pow10_grows(decimals - decimals_of(text), most - decimals_of(text))
 }
