@@ -10,6 +10,7 @@ import ./mending
 import ./notation
 import ./report
 import ./saving
+import ./wording
 
 // No file is ever created, changed or removed, except by saving a copy.
 claim never uses files except [files.read, saving.write_whole]
@@ -113,7 +114,7 @@ fn save_fixed(options: Options, line: Int, out: cli.File) -> u8 {
     return report_error(exit_code, "can't save the copy: {e}")
   }
 
-  saved = report.saved_line(out.text(), mended.column, mended.single)
+  saved = wording.saved_line(out.text(), mended.column, mended.single)
   io.write_stdout(system.raw_name_bytes(saved)) catch e {
     return report_error(101, "the copy was saved, but the output is incomplete: {e}")
   }

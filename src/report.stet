@@ -1,11 +1,9 @@
-// Puts the findings into words.
+// Prints the report: which lines it has, and in what order. wording.stet makes each line.
 import io
-import ./amounts
 import ./columns { Column }
-import ./kinds { Kind, Kinds }
-import ./notation
 import ./pairs { Pairs }
-import ./search { Chain, Fix, Single }
+import ./search { Fix }
+import ./wording { chain_line, pair_line, single_line }
 
 pub type Outcome = balanced | explained | unexplained
 
@@ -21,7 +19,7 @@ pub fn write(
 
   // Every single slip that fits is printed, and a pair isn't until they all have been.
   claim if succeeds { has_printed_singles(column, is_wide) }
-  claim before write_pairs(_, _, _, _) { has_printed_singles(column, is_wide) }
+  claim before write_section_of_pairs(_, _, _, _) { has_printed_singles(column, is_wide) }
 
   // So is every pair, unless the list is cut short.
   claim if succeeds and max_pairs is none {
@@ -33,28 +31,129 @@ pub fn write(
     (result is :explained) == (has_single(column, is_wide) or has_pair(column, is_wide))
   }
 
-  print(summary(column), add)
+  print(wording.summary(column), add)
   if column.shortfall() == 0 { return :balanced }
 
-  single_count = write_singles(column, is_wide, add)
-  if is_wide { print(missing_amount_hint(column), add) }
-  pair_count = write_pairs(column, is_wide, max_pairs, add)
+  single_count = write_section_of_singles(column, is_wide, add)
+  if is_wide { print(wording.missing_amount_hint(column), add) }
+  pair_count = write_section_of_pairs(column, is_wide, max_pairs, add)
   if single_count > 0 or pair_count > 0 { :explained } else { :unexplained }
 }
 
-// A full report has all that fits, so a wide one has every correction that a basic one has. It may
-// explain an amount by one slip where that took two.
-pub proof fn widening_loses_nothing(column: Column, row: Int, right: Int, first: Fix, second: Fix) {
-  spec is_wide_single = search.fits_as_single(column, true, row, right)
-  claim if search.fits_as_single(column, false, row, right) { is_wide_single }
-  claim if search.fits_as_chain(column, false, row, right) {
-    is_wide_single or search.fits_as_chain(column, true, row, right)
+// Prints the heading and the single slips, and returns how many there are.
+fn write_section_of_singles(column: Column, is_wide: Bool, add: fn([u8]) fails io.Error) -> Int {
+  claim if succeeds {
+    has_printed_singles(column, is_wide) and (result > 0) == has_single(column, is_wide)
   }
 
-  claim if pairs.fits_as_pair(column, false, first, second) {
-    pairs.fits_as_pair(column, true, first, second)
+  singles = search.singles(column, is_wide)
+  print(wording.heading(singles.size, "single slip", "single slips"), add)
+  for done, single in singles {
+    invariant every at in 0..done {
+      any single_line(_, _, listed) returned line {
+        listed == singles[at] and print(line, _) returned _
+      }
+    }
+
+    print(single_line(column, is_wide, single), add)
+  }
+
+  singles.size
+}
+
+// Prints the heading and the pairs of both sorts, in one amount and on two lines. Returns how many
+// there are, including any that aren't listed.
+fn write_section_of_pairs(
+  column: Column,
+  is_wide: Bool,
+  max_pairs: Size?,
+  add: fn([u8]) fails io.Error,
+) -> i128 {
+  claim if succeeds and max_pairs is none {
+    has_printed_chains(column, is_wide) and has_printed_pairs(column, is_wide)
+  }
+
+  claim if succeeds { (result > 0) == has_pair(column, is_wide) }
+
+  chains = search.chains(column, is_wide)
+  found = pairs.find(column, is_wide)
+  count = chains.size + found.count()
+  prove if chains.size > 0 { has_pair(column, is_wide) } by {
+    chain = chains[0]
+    right = search.value_at(column, chain.first.row) + chain.first.change + chain.second.change
+    prove search.balances_with(column, chain.first.row, right)
+  }
+
+  prove if found.matches.size > 0 { has_pair(column, is_wide) } by {
+    range = found.matches[0]
+    prove pairs.fits_as_pair(column, is_wide, found.fixes[range.first], found.fixes[range.start])
+  }
+
+  print(wording.heading(count, "pair of slips", "pairs of slips"), add)
+
+  // Two slips in one amount come first, since there's only one receipt to check.
+  listed_chains = chains.first_items(max_pairs else chains.size)
+  for done, chain in listed_chains {
+    invariant every at in 0..done {
+      any chain_line(_, listed) returned line { listed == chains[at] and print(line, _) returned _ }
+    }
+
+    print(chain_line(column, chain), add)
+  }
+
+  write_two_line_pairs(
+    column,
+    is_wide,
+    found,
+    max_pairs.map(most => most - listed_chains.size),
+    add,
+  )
+  if max_pairs is some(most) and most < count { print(wording.not_listed_line(count - most), add) }
+
+  count
+}
+
+// Prints the pairs that are on two lines, or only the first `limit` of them.
+fn write_two_line_pairs(
+  column: Column,
+  is_wide: Bool,
+  found: Pairs,
+  limit: Int?,
+  add: fn([u8]) fails io.Error,
+) {
+  proved require found.all_fit(column, is_wide)
+  claim if succeeds and limit is none {
+    every first: Fix {
+      every second: Fix {
+        if found.has(first, second) { has_printed_pair(first, second) }
+      }
+    }
+  }
+
+  var left = limit
+  for done, range in found.matches {
+    invariant (left is none) == (limit is none) and has_printed_matches(found, done)
+
+    for at in range.start..range.end {
+      invariant every i in range.start..at {
+        has_printed_pair(found.fixes[range.first], found.fixes[i])
+      }
+
+      if left is some(count) {
+        if count <= 0 { return }
+        left = count - 1
+      }
+
+      first = found.fixes[range.first]
+      second = found.fixes[at]
+      originals = (found.original(first, second), found.original(second, first))
+      print(pair_line(column, is_wide, first, second, originals), add)
+    }
   }
 }
+
+// All output goes through here, since a claim can ask about these calls, and not a callback's.
+fn print(text: Str, add: fn([u8]) fails io.Error) { add(text) }
 
 spec fn has_single(column: Column, is_wide: Bool) -> Bool {
   any row in 0..column.entries.size {
@@ -109,116 +208,6 @@ spec fn has_printed_pair(first: Fix, second: Fix) -> Bool {
   }
 }
 
-// All output goes through here, since a claim can ask about these calls, and not a callback's.
-fn print(text: Str, add: fn([u8]) fails io.Error) { add(text) }
-
-// Returns how many there are.
-fn write_singles(column: Column, is_wide: Bool, add: fn([u8]) fails io.Error) -> Int {
-  claim if succeeds {
-    has_printed_singles(column, is_wide) and (result > 0) == has_single(column, is_wide)
-  }
-
-  singles = search.singles(column, is_wide)
-  print(heading(singles.size, "single slip", "single slips"), add)
-  for done, single in singles {
-    invariant every at in 0..done {
-      any single_line(_, _, listed) returned line {
-        listed == singles[at] and print(line, _) returned _
-      }
-    }
-
-    print(single_line(column, is_wide, single), add)
-  }
-
-  singles.size
-}
-
-// Returns how many there are, including any that aren't listed.
-fn write_pairs(
-  column: Column,
-  is_wide: Bool,
-  max_pairs: Size?,
-  add: fn([u8]) fails io.Error,
-) -> i128 {
-  claim if succeeds and max_pairs is none {
-    has_printed_chains(column, is_wide) and has_printed_pairs(column, is_wide)
-  }
-
-  claim if succeeds { (result > 0) == has_pair(column, is_wide) }
-
-  chains = search.chains(column, is_wide)
-  found = pairs.find(column, is_wide)
-  count = chains.size + found.count()
-  prove if chains.size > 0 { has_pair(column, is_wide) } by {
-    chain = chains[0]
-    right = search.value_at(column, chain.first.row) + chain.first.change + chain.second.change
-    prove search.balances_with(column, chain.first.row, right)
-  }
-
-  prove if found.matches.size > 0 { has_pair(column, is_wide) } by {
-    range = found.matches[0]
-    prove pairs.fits_as_pair(column, is_wide, found.fixes[range.first], found.fixes[range.start])
-  }
-
-  print(heading(count, "pair of slips", "pairs of slips"), add)
-
-  // Two slips in one amount come first, since there's only one receipt to check.
-  listed_chains = chains.first_items(max_pairs else chains.size)
-  for done, chain in listed_chains {
-    invariant every at in 0..done {
-      any chain_line(_, listed) returned line { listed == chains[at] and print(line, _) returned _ }
-    }
-
-    print(chain_line(column, chain), add)
-  }
-
-  list_pairs(column, is_wide, found, max_pairs.map(most => most - listed_chains.size), add)
-  if max_pairs is some(most) and most < count {
-    print("  ({(count - most).text().with_commas()} not listed)\n", add)
-  }
-
-  count
-}
-
-// Lists the pairs that are on two lines, or only the first `limit` of them.
-fn list_pairs(
-  column: Column,
-  is_wide: Bool,
-  found: Pairs,
-  limit: Int?,
-  add: fn([u8]) fails io.Error,
-) {
-  proved require found.all_fit(column, is_wide)
-  claim if succeeds and limit is none {
-    every first: Fix {
-      every second: Fix {
-        if found.has(first, second) { has_printed_pair(first, second) }
-      }
-    }
-  }
-
-  var left = limit
-  for done, range in found.matches {
-    invariant (left is none) == (limit is none) and has_printed_matches(found, done)
-
-    for at in range.start..range.end {
-      invariant every i in range.start..at {
-        has_printed_pair(found.fixes[range.first], found.fixes[i])
-      }
-
-      if left is some(count) {
-        if count <= 0 { return }
-        left = count - 1
-      }
-
-      first = found.fixes[range.first]
-      second = found.fixes[at]
-      originals = (found.original(first, second), found.original(second, first))
-      print(pair_line(column, is_wide, first, second, originals), add)
-    }
-  }
-}
-
 spec fn has_printed_matches(found: Pairs, end: Int) -> Bool {
   every at in 0..min(end, found.matches.size) {
     range = found.matches[at]
@@ -226,133 +215,16 @@ spec fn has_printed_matches(found: Pairs, end: Int) -> Bool {
   }
 }
 
-fn heading(count: i128, singular: Str, plural: Str) -> Text {
-  if count == 0 { return "\nNo {singular} would explain it.\n" }
-  noun = if count == 1 { singular } else { plural }
-  "\n{count.text().with_commas()} {noun} would explain it:\n"
-}
-
-fn single_line(column: Column, is_wide: Bool, single: Single) -> Text {
-  proved require single.explains(column, is_wide)
-  claim if single.kinds.has(:repeat) { leaves_a_copy(column, single.row, single.row) }
-  claim result
-    == "  {correction(column, single.row, single.right, single.kinds, single.original)}\n"
-
-  "  {correction(column, single.row, single.right, single.kinds, single.original)}\n"
-}
-
-// What's printed in place of the report, once a copy has been saved under this name.
-pub fn saved_line(name: Str, column: Column, single: Single) -> Text {
-  require single.row < column.entries.size, single.right > i128.min_value()
-  require (single.original else single.row) <= single.row
-
-  slip = correction(column, single.row, single.right, single.kinds, single.original)
-  "Saved {name} with {slip}\n"
-}
-
-fn chain_line(column: Column, chain: Chain) -> Text {
-  proved require search.is_real_chain(column, chain)
-  proved require search.both_balance(column, chain.first, chain.second)
-  spec last = search.value_at(column, chain.first.row) + chain.first.change + chain.second.change
-  claim result
-    == "  {describe(column, chain.first, none)} -> {money(column, last)} ({names(chain.second.kinds)})\n"
-  claim search.balances_with(column, chain.first.row, last)
-
-  typed = column.entries[chain.first.row].amount.value()
-  right = money(column, typed + chain.first.change + chain.second.change)
-  "  {describe(column, chain.first, none)} -> {right} ({names(chain.second.kinds)})\n"
-}
-
-fn pair_line(
-  column: Column,
-  is_wide: Bool,
-  first: Fix,
-  second: Fix,
-  originals: (Size?, Size?),
-) -> Text {
-  proved require pairs.fits_as_pair(column, is_wide, first, second)
-  proved require search.names_original(column, first.row, second.row, first.kinds, originals.0)
-  proved require search.names_original(column, second.row, first.row, second.kinds, originals.1)
-  claim if first.kinds.has(:repeat) { leaves_a_copy(column, first.row, second.row) }
-  claim if second.kinds.has(:repeat) { leaves_a_copy(column, second.row, first.row) }
-  claim result
-    == "  {describe(column, first, originals.0)} and {describe(column, second, originals.1)}\n"
-
-  "  {describe(column, first, originals.0)} and {describe(column, second, originals.1)}\n"
-}
-
-// Whether the struck-out amount is still somewhere in the column, outside the rows that changed.
-spec fn leaves_a_copy(column: Column, struck: Int, other: Int) -> Bool {
-  values = search.values_of(column)
-  any row in 0..values.size {
-    row != struck and row != other and values.get(struck) == values[row]
-  }
-}
-
-fn describe(column: Column, fix: Fix, original: Size?) -> Text {
-  require fix.row < column.entries.size, (original else fix.row) <= fix.row
-  claim result == correction(
-    column,
-    fix.row,
-    search.value_at(column, fix.row) + fix.change,
-    fix.kinds,
-    original,
-  )
-
-  correction(
-    column,
-    fix.row,
-    column.entries[fix.row].amount.value() + fix.change,
-    fix.kinds,
-    original,
-  )
-}
-
-fn correction(column: Column, row: Size, right: i128, kinds: Kinds, original: Size?) -> Text {
-  require row < column.entries.size, right > i128.min_value(), (original else row) <= row
-  spec line = column.entries[row].line
-  spec from = search.value_at(column, row)
-  claim result
-    == "line {line}: {money(column, from)} -> {money(column, right)} ({reason(column, kinds, original)})"
-
-  entry = column.entries[row]
-  typed = money(column, entry.amount.value())
-  "line {entry.line}: {typed} -> {money(column, right)} ({reason(column, kinds, original)})"
-}
-
-// A repeat is the last kind to be named, so its original's line follows the names.
-fn reason(column: Column, kinds: Kinds, original: Size?) -> Text {
-  require original is not some(row) or row < column.entries.size
-  claim if original is some(row) {
-    result == "{names(kinds)} of line {column.entries[row].line}"
+// A full report has all that fits, so a wide one has every correction that a basic one has. It may
+// explain an amount by one slip where that took two.
+pub proof fn widening_loses_nothing(column: Column, row: Int, right: Int, first: Fix, second: Fix) {
+  spec is_wide_single = search.fits_as_single(column, true, row, right)
+  claim if search.fits_as_single(column, false, row, right) { is_wide_single }
+  claim if search.fits_as_chain(column, false, row, right) {
+    is_wide_single or search.fits_as_chain(column, true, row, right)
   }
 
-  row = original else return names(kinds)
-  "{names(kinds)} of line {column.entries[row].line}"
-}
-
-fn names(kinds: Kinds) -> Text {
-  Kind.all.filter(kind => kinds.has(kind)).map(kind => kind.label).join(" or ")
-}
-
-fn summary(column: Column) -> Text {
-  opening = "The total of {column.entries.size.with_noun("amount", "amounts")} is "
-    + money(column, column.total)
-  shortfall = column.shortfall()
-  if shortfall == 0 { return "{opening}, as expected.\n" }
-
-  direction = if shortfall > 0 { "less" } else { "more" }
-  expected = money(column, column.expected)
-  "{opening}, which is {money(column, shortfall.abs())} {direction} than the expected {expected}.\n"
-}
-
-fn missing_amount_hint(column: Column) -> Text {
-  "\nLook also for a missing amount of {money(column, column.shortfall())}.\n"
-}
-
-fn money(column: Column, value: i128) -> Text {
-  require value > i128.min_value()
-  claim notation.units_of(result) == value and notation.decimals_of(result) == column.decimals
-
-  amounts.format(value, column.decimals)
+  claim if pairs.fits_as_pair(column, false, first, second) {
+    pairs.fits_as_pair(column, true, first, second)
+  }
 }

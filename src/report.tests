@@ -199,25 +199,6 @@ test "a list that's cut short anywhere has the first pairs, and counts them all"
   expect report_lines(typed, expected, 2, most)[1..] == wanted
 }
 
-test "each set of kinds is named in full, and in order" {
-  var kinds = Kinds.empty(), wanted = List<Text>()
-  for (kind, name) in [
-    (Kind.swapped_pair, "swapped pair"),
-    (:shifted_point, "shifted point"),
-    (:doubled_digit, "doubled digit"),
-    (:reversed_sign, "reversed sign"),
-    (:wrong_digit, "wrong digit"),
-    (:dropped_digit, "dropped digit"),
-    (:repeat, "repeat"),
-  ] {
-    if each(false, true) { continue }
-    kinds = kinds.adding(kind)
-    wanted.push(name)
-  }
-
-  expect names(kinds) == wanted.join(" or ")
-}
-
 test "the summary, the counts and the outcome agree with the model" (
   samples: AnySamples,
   plants: Plants,
