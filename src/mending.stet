@@ -5,12 +5,12 @@ import ./amounts
 import ./columns { Column, ColumnError }
 import ./notation
 import ./packed
-import ./search { Single }
+import ./search { Correction }
 
 const byte_order_mark: [u8] = [0xef, 0xbb, 0xbf]
 
 // A column as it was read, one of its single slips, and its text with that slip put right.
-pub data Mended { column: Column, single: Single, text: List<u8> }
+pub data Mended { column: Column, single: Correction, text: List<u8> }
 
 // A slip fits the line, but a copy with its correction couldn't be read back.
 pub data TooLong { line: Int }
@@ -46,7 +46,7 @@ spec fn between_spaces(line: [u8], amount: [u8]) -> [u8] {
 pub spec fn Mended.is_of(self, text: [u8], total: [u8], line: Int, is_wide: Bool) -> Bool {
   @column.source.lines == lines_of(text)
     and @column.source.total == total
-    and @single.explains(@column, is_wide)
+    and @single.explains_alone(@column, is_wide)
     and @column.entries[@single.row].line == line
     and any amount: List<u8> {
       notation.is_printed(amount)

@@ -10,7 +10,7 @@ import ./kinds { Kind, Kinds }
 import ./packed { DigitCount }
 import ./repeats { Copies }
 import ./search { Fix, Shortfall }
-import ./slips { Correction }
+import ./slips { Candidate }
 import ./typing
 
 // The fix at `first` makes a pair with each of the fixes in `start..end`, which are on later lines.
@@ -139,7 +139,7 @@ fn possible_fixes(column: Column, is_wide: Bool, copies: [Copies]) -> List<Fix> 
   fixes
 }
 
-// Adds a fix for each of an amount's corrections. Those with the same change share one.
+// Adds a fix for each of an amount's candidates. Those with the same change share one.
 fn add_fixes(edit fixes: List<Fix>, row: Size, typed: Amount, decimals: DigitCount) {
   claim (old fixes).is_prefix_of(fixes)
   claim every at in old fixes.size..fixes.size {
@@ -154,14 +154,14 @@ fn add_fixes(edit fixes: List<Fix>, row: Size, typed: Amount, decimals: DigitCou
 
   start = fixes.size
   value = typed.value()
-  corrections = slips.corrections(typed, decimals)
-  for done, Correction { kind, right } in corrections {
+  candidates = slips.candidates(typed, decimals)
+  for done, Candidate { kind, right } in candidates {
     invariant every at in start..fixes.size {
-      fixes[at].row == row and sums_up(fixes[at], corrections, done, value)
+      fixes[at].row == row and sums_up(fixes[at], candidates, done, value)
     }
 
     invariant every i in 0..done {
-      any at in start..fixes.size { value + fixes[at].change == corrections[i].right.value() }
+      any at in start..fixes.size { value + fixes[at].change == candidates[i].right.value() }
     }
 
     invariant every j in start..fixes.size {

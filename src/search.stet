@@ -16,7 +16,7 @@ pub type Shortfall = Int where -4 * max_value <= it <= 4 * max_value
 // The amount that should have been at `row`, which is an index into the column's entries, and every
 // kind of slip that would explain it. It may have any number of digits. If it may be a repeat,
 // `original` is the row that it repeats.
-pub data Single { row: Size, right: i128, kinds: Kinds, original: Size? }
+pub data Correction { row: Size, right: i128, kinds: Kinds, original: Size? }
 
 // One correction of a pair adds `change` to the amount at `row`, and leaves it short enough to
 // pack. `kinds` has every kind of slip that it would undo.
@@ -41,7 +41,7 @@ pub spec fn fits_as_chain(column: Column, is_wide: Bool, row: Int, right: Int) -
 }
 
 // Whether it makes the total right by undoing a slip, and names just the kinds that it could be.
-pub spec fn Single.explains(self, column: Column, is_wide: Bool) -> Bool {
+pub spec fn Correction.explains_alone(self, column: Column, is_wide: Bool) -> Bool {
   fits_as_single(column, is_wide, @row, @right)
     and names_original(column, @row, @row, @kinds, @original)
     and @kinds.has(:repeat) == (is_wide and @right == 0 and repeats.is_repeat(column, @row, @row))
@@ -130,8 +130,8 @@ spec fn corrected(values: [Int], fix: Fix) -> [Int] {
 
 // Returns each correction that would make the total right by itself. Those that only a missed key
 // explains come last, since they fit many lines by chance. Each group is in the column's order.
-pub fn singles(column: Column, is_wide: Bool) -> List<Single> {
-  claim every single in result { single.explains(column, is_wide) }
+pub fn singles(column: Column, is_wide: Bool) -> List<Correction> {
+  claim every single in result { single.explains_alone(column, is_wide) }
 
   // No single slip that fits is left out, however long its correction is.
   claim every row in 0..column.entries.size {
@@ -146,7 +146,7 @@ pub fn singles(column: Column, is_wide: Bool) -> List<Single> {
 
   proof one_amount_balances(column)
   copies = if is_wide { repeats.find(column) } else { [] }
-  var found = List<Single>(), missed_keys = List<Single>()
+  var found = List<Correction>(), missed_keys = List<Correction>()
   for row, entry in column.entries {
     invariant is_group(found, false, row) and is_group(missed_keys, true, row)
 
@@ -155,7 +155,7 @@ pub fn singles(column: Column, is_wide: Bool) -> List<Single> {
     original = if is_wide and right == 0 { copies[row].original(row) } else { none }
     if original is not none { kinds = kinds.adding(:repeat) }
     if kinds.is_empty() { continue }
-    single = Single { row, right, kinds, original }
+    single = Correction { row, right, kinds, original }
     if kinds.has_only_missed_keys() { missed_keys.push(single) } else { found.push(single) }
   }
 
@@ -171,10 +171,10 @@ pub spec fn has_single_at(column: Column, is_wide: Bool, line: Int) -> Bool {
 }
 
 // Returns the single slip that's listed for this line of the input. No line has more than one.
-pub fn single_at(column: Column, is_wide: Bool, line: Int) -> Single? {
+pub fn single_at(column: Column, is_wide: Bool, line: Int) -> Correction? {
   claim (result is not none) == has_single_at(column, is_wide, line)
   claim if result is some(single) {
-    single.explains(column, is_wide) and column.entries[single.row].line == line
+    single.explains_alone(column, is_wide) and column.entries[single.row].line == line
   }
 
   for single in singles(column, is_wide) {
@@ -184,7 +184,7 @@ pub fn single_at(column: Column, is_wide: Bool, line: Int) -> Single? {
   none
 }
 
-spec fn Single.ranks_above(self, other: Single) -> Bool {
+spec fn Correction.ranks_above(self, other: Correction) -> Bool {
   is_last = other.kinds.has_only_missed_keys()
   if @kinds.has_only_missed_keys() == is_last { @row < other.row } else { is_last }
 }
@@ -244,14 +244,14 @@ fn find_chain(row: Size, typed: Amount, decimals: DigitCount, change: Shortfall)
   claim if result is some(chain) { is_chain_for(chain, row, typed.value(), decimals, change) }
   claim if needs_two_slips(typed.value() + change, typed.value(), decimals) { result is not none }
 
-  corrections = slips.corrections(typed, decimals)
+  candidates = slips.candidates(typed, decimals)
   var best: Chain? = none
-  for at, correction in corrections {
+  for at, candidate in candidates {
     invariant best is not none or every i in 0..at {
-      not is_any_short_slip(typed.value() + change, corrections[i].right.value(), decimals)
+      not is_any_short_slip(typed.value() + change, candidates[i].right.value(), decimals)
     }
 
-    halfway = correction.right
+    halfway = candidate.right
     step = halfway.value() - typed.value()
     kinds = slips.short_slip_kinds(halfway, decimals, change - step)
     if kinds.is_empty() { continue }

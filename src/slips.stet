@@ -8,9 +8,9 @@ import ./sieves { Sieve }
 import ./typing { is_short_slip, is_slip }
 
 // An amount that one slip of this kind would have turned into the typed one.
-pub data Correction { kind: Kind, right: Amount }
+pub data Candidate { kind: Kind, right: Amount }
 
-pub spec fn lists(found: [Correction], kind: Kind, right: Int) -> Bool {
+pub spec fn lists(found: [Candidate], kind: Kind, right: Int) -> Bool {
   any each in found { each.kind == kind and each.right.value() == right }
 }
 
@@ -74,12 +74,12 @@ pub fn short_slip_kinds(typed: Amount, decimals: DigitCount, change: Change) -> 
   sieve = sieves.for_change(typed, change)
   found = find(Query { typed, decimals, wanted: typed.value() + change, sieve })
   var kinds = Kinds.empty()
-  for at, correction in found {
+  for at, candidate in found {
     invariant every kind: Kind {
       kinds.has(kind) == any i in 0..at { found[i].kind == kind }
     }
 
-    kinds = kinds.adding(correction.kind)
+    kinds = kinds.adding(candidate.kind)
   }
 
   kinds
@@ -87,7 +87,7 @@ pub fn short_slip_kinds(typed: Amount, decimals: DigitCount, change: Change) -> 
 
 // Returns each other amount that one short slip would have turned into the typed one. An amount may
 // come up more than once, as 0.90 does for 9.00.
-pub fn corrections(typed: Amount, decimals: DigitCount) -> List<Correction> {
+pub fn candidates(typed: Amount, decimals: DigitCount) -> List<Candidate> {
   claim every found in result {
     is_short_slip(found.kind, found.right.value(), typed.value(), decimals)
   }
@@ -101,12 +101,12 @@ pub fn corrections(typed: Amount, decimals: DigitCount) -> List<Correction> {
   find(Query { typed, decimals, wanted: none, sieve: sieves.everything })
 }
 
-inline fn find(query: Query) -> List<Correction> {
+inline fn find(query: Query) -> List<Candidate> {
   claim all_fit(result, query)
   claim every kind: Kind { misses_none(result, query, kind) }
 
   typed = query.typed
-  var found = List<Correction>()
+  var found = List<Candidate>()
   proof if typed.digits == 0 { nothing_is_missed(found, query) }
   if typed.digits == 0 { return found }
   if query.wanted is none { found.reserve(2 * max_digits) }
@@ -124,7 +124,7 @@ inline fn find(query: Query) -> List<Correction> {
   found
 }
 
-inline fn add_swaps(edit found: List<Correction>, query: Query) {
+inline fn add_swaps(edit found: List<Candidate>, query: Query) {
   proved require query.typed.digits != 0
   claim extends(found, old found, query)
   claim tried_swaps(found, query, max_digits - 1)
@@ -146,7 +146,7 @@ inline fn add_swaps(edit found: List<Correction>, query: Query) {
   }
 }
 
-inline fn add_shifts(edit found: List<Correction>, query: Query) {
+inline fn add_shifts(edit found: List<Candidate>, query: Query) {
   proved require query.typed.digits != 0
   claim extends(found, old found, query)
   claim tried_left_shifts(found, query, max_digits) and tried_right_shifts(found, query, max_digits)
@@ -174,7 +174,7 @@ inline fn add_shifts(edit found: List<Correction>, query: Query) {
   }
 }
 
-inline fn add_doubles(edit found: List<Correction>, query: Query) {
+inline fn add_doubles(edit found: List<Candidate>, query: Query) {
   proved require query.typed.digits != 0
   claim extends(found, old found, query)
   claim tried_removals_from_left(found, query, max_digits - 1)
@@ -214,14 +214,12 @@ inline fn add_doubles(edit found: List<Correction>, query: Query) {
   }
 }
 
-inline fn add(edit found: List<Correction>, query: Query, kind: Kind, right: Amount) {
+inline fn add(edit found: List<Candidate>, query: Query, kind: Kind, right: Amount) {
   proved require query.is_undone_by(kind, right)
   claim extends(found, old found, query)
   claim has_tried(found, query, kind, right)
 
-  if query.wanted is none or query.wanted == right.value() {
-    found.push(Correction { kind, right })
-  }
+  if query.wanted is none or query.wanted == right.value() { found.push(Candidate { kind, right }) }
 }
 
 fn Query.with_digits(self, digits: Digits) -> Amount { Amount { ..@typed, digits } }

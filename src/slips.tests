@@ -4,7 +4,7 @@ fn amount_of(value: Int) -> Amount { amounts.parse("{value}").amount }
 
 fn corrections_of(typed: Int, decimals: DigitCount = 2) -> List<(Int, Text)> {
   var found = List<(Int, Text)>()
-  for Correction { kind, right } in corrections(amount_of(typed), decimals) {
+  for Candidate { kind, right } in candidates(amount_of(typed), decimals) {
     found.push_unique((right.value(), copy kind.label))
   }
 
@@ -80,7 +80,7 @@ test "each digit, doubled at each place, on either side of the point" {
 test "the remainders rule out no slip in any amount up to 1,000.00" {
   for value in -1000_00..=1000_00 {
     typed = amount_of(value)
-    for Correction { kind, right } in corrections(typed, 2) {
+    for Candidate { kind, right } in candidates(typed, 2) {
       expect short_slip_kinds(typed, 2, right.value() - value).has(kind)
     }
   }

@@ -4,10 +4,10 @@ import ./columns { Column }
 import ./kinds { Kind, Kinds }
 import ./notation
 import ./pairs
-import ./search { Chain, Fix, Single }
+import ./search { Chain, Fix, Correction }
 
-pub fn single_line(column: Column, is_wide: Bool, single: Single) -> Text {
-  proved require single.explains(column, is_wide)
+pub fn single_line(column: Column, is_wide: Bool, single: Correction) -> Text {
+  proved require single.explains_alone(column, is_wide)
   claim if single.kinds.has(:repeat) { leaves_a_copy(column, single.row, single.row) }
   claim result
     == "  {correction(column, single.row, single.right, single.kinds, single.original)}\n"
@@ -16,7 +16,7 @@ pub fn single_line(column: Column, is_wide: Bool, single: Single) -> Text {
 }
 
 // What's printed in place of the report, once a copy has been saved under this name.
-pub fn saved_line(name: Str, column: Column, single: Single) -> Text {
+pub fn saved_line(name: Str, column: Column, single: Correction) -> Text {
   require single.row < column.entries.size, single.right > i128.min_value()
   require (single.original else single.row) <= single.row
 

@@ -5,18 +5,18 @@ spec fn Query.seeks(self, kind: Kind, right: Int) -> Bool {
   is_short_slip(kind, right, @typed.value(), @decimals) and @wants(right)
 }
 
-spec fn misses_none(found: [Correction], query: Query, kind: Kind) -> Bool {
+spec fn misses_none(found: [Candidate], query: Query, kind: Kind) -> Bool {
   every right: Int {
     if query.seeks(kind, right) { lists(found, kind, right) }
   }
 }
 
-spec fn has_tried(found: [Correction], query: Query, kind: Kind, right: Amount) -> Bool {
-  not query.wants(right.value()) or found.has(Correction { kind, right })
+spec fn has_tried(found: [Candidate], query: Query, kind: Kind, right: Amount) -> Bool {
+  not query.wants(right.value()) or found.has(Candidate { kind, right })
 }
 
 // Each of these says that a loop of the search has tried all that the sieve allows, up to `end`.
-spec fn tried_swaps(found: [Correction], query: Query, end: Int) -> Bool {
+spec fn tried_swaps(found: [Candidate], query: Query, end: Int) -> Bool {
   every place in 0..min(end, max_digits - 1) {
     right = packed.swap_pair(query.typed.digits, place)
     if query.sieve.swaps and right != query.typed.digits {
@@ -25,7 +25,7 @@ spec fn tried_swaps(found: [Correction], query: Query, end: Int) -> Bool {
   }
 }
 
-spec fn tried_left_shifts(found: [Correction], query: Query, end: Int) -> Bool {
+spec fn tried_left_shifts(found: [Candidate], query: Query, end: Int) -> Bool {
   every count in 1..min(end, max_digits) {
     if query.sieve.allows_shift(count)
         and packed.shift_left(query.typed.digits, count) is some(right) {
@@ -34,7 +34,7 @@ spec fn tried_left_shifts(found: [Correction], query: Query, end: Int) -> Bool {
   }
 }
 
-spec fn tried_right_shifts(found: [Correction], query: Query, end: Int) -> Bool {
+spec fn tried_right_shifts(found: [Candidate], query: Query, end: Int) -> Bool {
   every count in 1..min(end, max_digits) {
     if query.sieve.allows_shift(count)
         and packed.shift_right(query.typed.digits, count) is some(right) {
@@ -43,7 +43,7 @@ spec fn tried_right_shifts(found: [Correction], query: Query, end: Int) -> Bool 
   }
 }
 
-spec fn tried_removals_from_left(found: [Correction], query: Query, end: Int) -> Bool {
+spec fn tried_removals_from_left(found: [Candidate], query: Query, end: Int) -> Bool {
   every place in 0..min(end, max_digits - 1) {
     right = packed.remove_closing_from_left(query.typed.digits, place)
     if may_be_doubled(query.typed.digits, place, query.sieve) and right != query.typed.digits {
@@ -52,7 +52,7 @@ spec fn tried_removals_from_left(found: [Correction], query: Query, end: Int) ->
   }
 }
 
-spec fn tried_removals_from_right(found: [Correction], query: Query, end: Int) -> Bool {
+spec fn tried_removals_from_right(found: [Candidate], query: Query, end: Int) -> Bool {
   every place in 0..min(end, max_digits - 1) {
     right = packed.remove_closing_from_right(query.typed.digits, place)
     if may_be_doubled(query.typed.digits, place, query.sieve) and right != query.typed.digits {
@@ -61,7 +61,7 @@ spec fn tried_removals_from_right(found: [Correction], query: Query, end: Int) -
   }
 }
 
-spec fn tried_all(found: [Correction], query: Query) -> Bool {
+spec fn tried_all(found: [Candidate], query: Query) -> Bool {
   reversed = Amount { ..query.typed, is_negative: not query.typed.is_negative }
   tried_swaps(found, query, max_digits - 1)
     and tried_left_shifts(found, query, max_digits)
@@ -71,14 +71,14 @@ spec fn tried_all(found: [Correction], query: Query) -> Bool {
     and (not query.sieve.sign or has_tried(found, query, :reversed_sign, reversed))
 }
 
-proof fn nothing_is_missed(found: [Correction], query: Query) {
+proof fn nothing_is_missed(found: [Candidate], query: Query) {
   require query.typed.digits == 0 or tried_all(found, query)
   claim every kind: Kind { misses_none(found, query, kind) } by {
     kind_is_found(found, query, kind)
   }
 }
 
-proof fn kind_is_found(found: [Correction], query: Query, kind: Kind) {
+proof fn kind_is_found(found: [Candidate], query: Query, kind: Kind) {
   require query.typed.digits == 0 or tried_all(found, query)
   claim every right: Int {
     if query.seeks(kind, right) { lists(found, kind, right) }
@@ -87,7 +87,7 @@ proof fn kind_is_found(found: [Correction], query: Query, kind: Kind) {
   }
 }
 
-proof fn slip_is_found(found: [Correction], query: Query, kind: Kind, right: Int) {
+proof fn slip_is_found(found: [Candidate], query: Query, kind: Kind, right: Int) {
   require query.typed.digits == 0 or tried_all(found, query), query.seeks(kind, right)
   claim lists(found, kind, right)
 
@@ -98,7 +98,7 @@ proof fn slip_is_found(found: [Correction], query: Query, kind: Kind, right: Int
   if kind is :reversed_sign { reversal_is_found(found, query, right) }
 }
 
-proof fn reversal_is_found(found: [Correction], query: Query, right: Int) {
+proof fn reversal_is_found(found: [Candidate], query: Query, right: Int) {
   spec reversed = Amount { ..query.typed, is_negative: not query.typed.is_negative }
 
   require not query.sieve.sign or has_tried(found, query, :reversed_sign, reversed)
@@ -121,7 +121,7 @@ proof fn zero_has_no_slip(query: Query, kind: Kind, right: Int) {
   }
 }
 
-proof fn swap_is_found(found: [Correction], query: Query, right: Int) {
+proof fn swap_is_found(found: [Candidate], query: Query, right: Int) {
   spec digits = query.typed.digits
   spec is_found = lists(found, :swapped_pair, right)
 
@@ -141,7 +141,7 @@ proof fn swap_is_found(found: [Correction], query: Query, right: Int) {
   }
 }
 
-proof fn shift_is_found(found: [Correction], query: Query, right: Int) {
+proof fn shift_is_found(found: [Candidate], query: Query, right: Int) {
   spec digits = query.typed.digits
   spec is_found = lists(found, :shifted_point, right)
 
@@ -172,7 +172,7 @@ proof fn shift_is_found(found: [Correction], query: Query, right: Int) {
   }
 }
 
-proof fn double_is_found(found: [Correction], query: Query, right: Int) {
+proof fn double_is_found(found: [Candidate], query: Query, right: Int) {
   spec digits = query.typed.digits
   spec is_found = lists(found, :doubled_digit, right)
 

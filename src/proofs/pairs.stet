@@ -36,13 +36,13 @@ spec fn has_repeats(fixes: [Fix], column: Column, end: Int) -> Bool {
   }
 }
 
-// Whether the fix names just the kinds that share its change, among the corrections before `end`.
-spec fn sums_up(fix: Fix, corrections: [Correction], end: Int, typed: Int) -> Bool {
-  require end <= corrections.size
+// Whether the fix names just the kinds that share its change, among the candidates before `end`.
+spec fn sums_up(fix: Fix, candidates: [Candidate], end: Int, typed: Int) -> Bool {
+  require end <= candidates.size
 
-  (any i in 0..end { corrections[i].right.value() == typed + fix.change }) and every kind: Kind {
+  (any i in 0..end { candidates[i].right.value() == typed + fix.change }) and every kind: Kind {
     fix.kinds.has(kind) == any i in 0..end {
-      corrections[i].kind == kind and corrections[i].right.value() == typed + fix.change
+      candidates[i].kind == kind and candidates[i].right.value() == typed + fix.change
     }
   }
 }

@@ -20,7 +20,7 @@ spec fn is_chain_for(chain: Chain, row: Int, typed: Int, decimals: Int, change: 
 }
 
 // Whether these are in the column's order, before `end`, and all or none are only missed keys.
-spec fn is_group(singles: [Single], are_missed_keys: Bool, end: Int) -> Bool {
+spec fn is_group(singles: [Correction], are_missed_keys: Bool, end: Int) -> Bool {
   (every single in singles {
     single.row < end and single.kinds.has_only_missed_keys() == are_missed_keys
   }) and every at in 1..singles.size { singles[at - 1].row < singles[at].row }

@@ -7,14 +7,14 @@ spec fn Query.is_undone_by(self, kind: Kind, right: Amount) -> Bool {
 
 spec fn Query.wants(self, right: Int) -> Bool { not (@wanted is some(wanted) and wanted != right) }
 
-spec fn all_fit(found: [Correction], query: Query) -> Bool {
+spec fn all_fit(found: [Candidate], query: Query) -> Bool {
   every each in found {
     query.is_undone_by(each.kind, each.right) and query.wants(each.right.value())
   }
 }
 
 // Nothing was lost, and all that was added fits.
-spec fn extends(found: [Correction], earlier: [Correction], query: Query) -> Bool {
+spec fn extends(found: [Candidate], earlier: [Candidate], query: Query) -> Bool {
   (every each in earlier { found.has(each) })
     and (not all_fit(earlier, query) or all_fit(found, query))
 }
