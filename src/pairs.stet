@@ -9,7 +9,7 @@ import ./columns { Column }
 import ./kinds { Kind, Kinds }
 import ./packed { DigitCount }
 import ./repeats { Copies }
-import ./search { Fix, Shortfall }
+import ./search { Correction, Fix, Shortfall }
 import ./slips { Candidate }
 import ./typing
 
@@ -34,6 +34,24 @@ pub spec fn fits_as_pair(column: Column, is_wide: Bool, first: Fix, second: Fix)
     and can_pair(column, is_wide, first, second.row)
     and can_pair(column, is_wide, second, first.row)
     and search.both_balance(column, first, second)
+}
+
+// Whether these spell out two fixes that fit as a pair, and any repeat names its original.
+pub spec fn explain_together(
+  column: Column,
+  is_wide: Bool,
+  first: Correction,
+  second: Correction,
+) -> Bool {
+  first.names_original(column, second.row)
+    and second.names_original(column, first.row)
+    and any earlier: Fix {
+      any later: Fix {
+        fits_as_pair(column, is_wide, earlier, later)
+          and first.spells_out(column, earlier)
+          and second.spells_out(column, later)
+      }
+    }
 }
 
 // Whether the fix undoes a basic slip, or strikes out a repeat of some row besides the other one.
@@ -61,11 +79,13 @@ pub spec fn Pairs.has(self, first: Fix, second: Fix) -> Bool {
   }
 }
 
-// Returns the row that one fix of a pair repeats, if it's a repeat.
-pub fn Pairs.original(self, fix: Fix, other: Fix) -> Size? {
-  proved require not fix.kinds.has(:repeat) or fix.row < @copies.size
+// Spells out one fix of a pair. A repeat's original is a row that the other fix leaves alone.
+pub fn Pairs.correction(self, column: Column, fix: Fix, other: Fix) -> Correction {
+  proved require not fix.kinds.has(:repeat) or repeats.lists_copies(@copies, column)
+  require fix.row < column.entries.size
 
-  if fix.kinds.has(:repeat) { @copies[fix.row].original(other.row) } else { none }
+  original = if fix.kinds.has(:repeat) { @copies[fix.row].original(other.row) } else { none }
+  fix.correction(column, original)
 }
 
 pub fn find(column: Column, is_wide: Bool) -> Pairs {

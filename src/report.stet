@@ -101,13 +101,8 @@ fn write_section_of_pairs(
     print(chain_line(column, chain), add)
   }
 
-  write_two_line_pairs(
-    column,
-    is_wide,
-    found,
-    max_pairs.map(most => most - listed_chains.size),
-    add,
-  )
+  room_left = max_pairs.map(most => most - listed_chains.size)
+  write_two_line_pairs(column, is_wide, found, room_left, add)
   if max_pairs is some(most) and most < count { print(wording.not_listed_line(count - most), add) }
 
   count
@@ -125,18 +120,18 @@ fn write_two_line_pairs(
   claim if succeeds and limit is none {
     every first: Fix {
       every second: Fix {
-        if found.has(first, second) { has_printed_pair(first, second) }
+        if found.has(first, second) { has_printed_pair(column, first, second) }
       }
     }
   }
 
   var left = limit
   for done, range in found.matches {
-    invariant (left is none) == (limit is none) and has_printed_matches(found, done)
+    invariant (left is none) == (limit is none) and has_printed_matches(column, found, done)
 
     for at in range.start..range.end {
       invariant every i in range.start..at {
-        has_printed_pair(found.fixes[range.first], found.fixes[i])
+        has_printed_pair(column, found.fixes[range.first], found.fixes[i])
       }
 
       if left is some(count) {
@@ -146,14 +141,17 @@ fn write_two_line_pairs(
 
       first = found.fixes[range.first]
       second = found.fixes[at]
-      originals = (found.original(first, second), found.original(second, first))
-      print(pair_line(column, is_wide, first, second, originals), add)
+      earlier = found.correction(column, first, second)
+      later = found.correction(column, second, first)
+      print(pair_line(column, is_wide, earlier, later), add)
     }
   }
 }
 
 // All output goes through here, since a claim can ask about these calls, and not a callback's.
 fn print(text: Str, add: fn([u8]) fails io.Error) { add(text) }
+
+// The terms that the claims above use.
 
 spec fn has_single(column: Column, is_wide: Bool) -> Bool {
   any row in 0..column.entries.size {
@@ -197,21 +195,27 @@ spec fn has_printed_chains(column: Column, is_wide: Bool) -> Bool {
 spec fn has_printed_pairs(column: Column, is_wide: Bool) -> Bool {
   every first: Fix {
     every second: Fix {
-      if pairs.fits_as_pair(column, is_wide, first, second) { has_printed_pair(first, second) }
+      if pairs.fits_as_pair(column, is_wide, first, second) {
+        has_printed_pair(column, first, second)
+      }
     }
   }
 }
 
-spec fn has_printed_pair(first: Fix, second: Fix) -> Bool {
-  any pair_line(_, _, earlier, later, _) returned line {
-    earlier == first and later == second and print(line, _) returned _
+spec fn has_printed_pair(column: Column, first: Fix, second: Fix) -> Bool {
+  any pair_line(_, _, earlier, later) returned line {
+    earlier.spells_out(column, first)
+      and later.spells_out(column, second)
+      and print(line, _) returned _
   }
 }
 
-spec fn has_printed_matches(found: Pairs, end: Int) -> Bool {
+spec fn has_printed_matches(column: Column, found: Pairs, end: Int) -> Bool {
   every at in 0..min(end, found.matches.size) {
     range = found.matches[at]
-    every i in range.start..range.end { has_printed_pair(found.fixes[range.first], found.fixes[i]) }
+    every i in range.start..range.end {
+      has_printed_pair(column, found.fixes[range.first], found.fixes[i])
+    }
   }
 }
 

@@ -17,10 +17,25 @@ pub type Shortfall = Int where -4 * max_value <= it <= 4 * max_value
 // kind of slip that would explain it. It may have any number of digits. If it may be a repeat,
 // `original` is the row that it repeats.
 pub data Correction { row: Size, right: i128, kinds: Kinds, original: Size? }
+  where right > i128.min_value() and (original else row) <= row
 
-// One correction of a pair adds `change` to the amount at `row`, and leaves it short enough to
-// pack. `kinds` has every kind of slip that it would undo.
+// One half of a pair, in the compact form that's searched, since there may be millions. It adds
+// `change` to the amount at `row`, and leaves it short enough to pack. `kinds` has every kind of
+// slip that it would undo.
 pub data Fix { row: Size, change: Change, kinds: Kinds }
+
+// Spells a fix out in full. Which row a repeat repeats depends on the other half of its pair.
+pub fn Fix.correction(self, column: Column, original: Size?) -> Correction {
+  require @row < column.entries.size, (original else @row) <= @row
+  claim result.spells_out(column, self) and result.original == original
+
+  right = column.entries[@row].amount.value() + @change
+  Correction { row: @row, right, kinds: @kinds, original }
+}
+
+pub spec fn Correction.spells_out(self, column: Column, fix: Fix) -> Bool {
+  fix.gives(column, @row, @right) and @kinds == fix.kinds
+}
 
 // Two corrections to one amount. The second applies to the result of the first.
 pub data Chain { first: Fix, second: Fix }
@@ -43,7 +58,7 @@ pub spec fn fits_as_chain(column: Column, is_wide: Bool, row: Int, right: Int) -
 // Whether it makes the total right by undoing a slip, and names just the kinds that it could be.
 pub spec fn Correction.explains_alone(self, column: Column, is_wide: Bool) -> Bool {
   fits_as_single(column, is_wide, @row, @right)
-    and names_original(column, @row, @row, @kinds, @original)
+    and @names_original(column, @row)
     and @kinds.has(:repeat) == (is_wide and @right == 0 and repeats.is_repeat(column, @row, @row))
     and every kind: Kind {
       is_tried = is_wide or kind.is_basic
@@ -55,16 +70,10 @@ pub spec fn Correction.explains_alone(self, column: Column, is_wide: Bool) -> Bo
 
 // Whether a repeat names the first earlier copy that its suggestion leaves alone. Other corrections
 // name none.
-pub spec fn names_original(
-  column: Column,
-  row: Int,
-  changed: Int,
-  kinds: Kinds,
-  original: Size?,
-) -> Bool {
-  match original {
-    some(earlier) => kinds.has(:repeat) and repeats.is_original(column, row, changed, earlier)
-    none => not kinds.has(:repeat)
+pub spec fn Correction.names_original(self, column: Column, changed: Int) -> Bool {
+  match @original {
+    some(earlier) => @kinds.has(:repeat) and repeats.is_original(column, @row, changed, earlier)
+    none => not @kinds.has(:repeat)
   }
 }
 
@@ -156,6 +165,7 @@ pub fn singles(column: Column, is_wide: Bool) -> List<Correction> {
     if original is not none { kinds = kinds.adding(:repeat) }
     if kinds.is_empty() { continue }
     single = Correction { row, right, kinds, original }
+    prove single.explains_alone(column, is_wide)
     if kinds.has_only_missed_keys() { missed_keys.push(single) } else { found.push(single) }
   }
 
