@@ -5,21 +5,69 @@ import server/scenarios { CommandResult, read_file, run_command, start_command, 
 import ./amounts
 import ./model { AnySample }
 
-const receipts = "12.50\n19.05\n\n240.00\n"
+// README.md's column, which is 8.10 more than 79.57.
+const receipts = "12.50\n19.05\n-2.13\n54.20\n4.05\n"
+const with_line_2_fixed = "12.50\n10.95\n-2.13\n54.20\n4.05\n"
+const fix_line_2 = "79.57 receipts.txt --fix 2 --save fixed.txt"
 
+// Three amounts and a blank line, which add up to 271.55.
+const short_column = "12.50\n19.05\n\n240.00\n"
+
+// Runs the scene on a machine that has the tool and receipts.txt. Whatever the scene does, that
+// file has to be left as it was.
 fn with_tool(scene: fn()) {
-  scenarios.run(main, autostart: false, files: [("receipts", receipts)], scene)
+  scenarios.run(main, autostart: false, files: [("receipts.txt", receipts)], () => {
+    scene()
+    expect read_file("receipts.txt") == receipts
+  })
+}
+
+// Puts the receipts in the file `column`, which COLUMN, link and folder/column also lead to.
+fn make_linked_column() {
+  scenarios.main_host().edit_disk(disk => { disk.ignores_case = true })
+  write_file("column", receipts)
+  file_details.make_symlink("column", "link")
+  file_details.make_symlink(".", "folder")
 }
 
 fn refusal(message: Str) -> CommandResult {
   CommandResult { exit_code: 2, stderr: "slipped: {message}\n" }
 }
 
+fn own_file_refusal(out: Str) -> CommandResult {
+  refusal("can't save the copy: \"{out}\" is the column's own file, which is never changed")
+}
+
+fn already_there_refusal(out: Str) -> CommandResult {
+  refusal(
+    "can't save the copy: \"{out}\" is already there, and is only replaced if FILE is an ordinary"
+      + " file. Choose a new name"
+  )
+}
+
+const max_file_operations = 40
+
+// Runs the command, while another program acts just before one of its file operations, or not at
+// all. The test is run for each of them. Returns the result, and whether that program acted.
+fn run_beside(command: Str, input: Str, other_program: concurrent fn()) -> (CommandResult, Bool) {
+  operation = each(1..=max_file_operations)
+  (result, acted) = sim.pause_at_file_operation(
+    operation,
+    1m,
+    () => run_command(command, input: input),
+    _ => other_program(),
+  )
+
+  if operation == max_file_operations { expect acted is none }
+  (result, acted is not none)
+}
+
 test "a column that's right, from a file or standard input" with scenarios {
   with_tool(() => {
+    write_file("short.txt", short_column)
     right = CommandResult { stdout: "The total of 3 amounts is 271.55, as expected.\n" }
-    expect run_command("271.55 receipts") == right
-    expect run_command("271.55", input: receipts) == right
+    expect run_command("271.55 short.txt") == right
+    expect run_command("271.55", input: short_column) == right
     expect run_command("271.55 -", input: "\u{feff}12.5\r\n 19.05 \r\n240") == right
     expect run_command("-8.10", input: "(8.10)\n").exit_code == 0
     expect run_command("0", input: "").stdout == "The total of 0 amounts is 0.00, as expected.\n"
@@ -50,7 +98,7 @@ test "every line of the input counts in full, however it's laid out" (
 
 test "a column that's off by 8.10" with scenarios {
   with_tool(() => {
-    expect run_command("276.50", input: receipts + "9.00\n4.05\n") == CommandResult {
+    expect run_command("276.50", input: short_column + "9.00\n4.05\n") == CommandResult {
       stdout: """
         The total of 5 amounts is 284.60, which is 8.10 more than the expected 276.50.
 
@@ -68,7 +116,8 @@ test "a column that's off by 8.10" with scenarios {
 
 test "a difference that takes two slips" with scenarios {
   with_tool(() => {
-    expect run_command("238.45 receipts") == CommandResult {
+    write_file("short.txt", short_column)
+    expect run_command("238.45 short.txt") == CommandResult {
       stdout: """
         The total of 3 amounts is 271.55, which is 33.10 more than the expected 238.45.
 
@@ -115,7 +164,8 @@ test "a large count of pairs has commas" with scenarios {
 
 test "a difference that nothing explains" with scenarios {
   with_tool(() => {
-    expect run_command("1,000 receipts") == CommandResult {
+    write_file("short.txt", short_column)
+    expect run_command("1,000 short.txt") == CommandResult {
       exit_code: 1,
       stdout: """
         The total of 3 amounts is 271.55, which is 728.45 less than the expected 1,000.00.
@@ -151,8 +201,8 @@ test "bad input is refused, with its line" with scenarios {
     too_long = "an amount can have at most 16 digits, including its decimal places"
     expect run_command("1", input: "1\n\nrent\n") == refusal("line 3: {not_an_amount}")
     expect run_command("1", input: "0.001\n999999999999999\n") == refusal("line 2: {too_long}")
-    expect run_command("receipts") == refusal("the expected total: {not_an_amount}")
-    expect run_command("100000000000000 receipts") == refusal("the expected total: {too_long}")
+    expect run_command("receipts.txt") == refusal("the expected total: {not_an_amount}")
+    expect run_command("100000000000000 receipts.txt") == refusal("the expected total: {too_long}")
     expect run_command("1 missing") == refusal("\"missing\": no such file or folder")
     expect run_command("").exit_code == 2
   })
@@ -175,14 +225,14 @@ test "an amount whose decimal places leave no room for another is named" with sc
 
 test "the file of amounts is left as it was" with scenarios {
   with_tool(() => {
-    _ = run_command("263.45 receipts")
-    expect read_file("receipts") == receipts
+    _ = run_command("79.57 receipts.txt")
+    expect read_file("receipts.txt") == receipts
   })
 }
 
 test "a reader that goes away ends the tool with 141" with scenarios {
   with_tool(() => {
-    process = start_command("1 receipts")
+    process = start_command("1 receipts.txt")
     process.close_output()
     expect process.wait_for_exit(1m) == 141
   })
@@ -360,20 +410,8 @@ test "two repeats make a pair" with scenarios {
   })
 }
 
-const off_by_8_10 = "12.50\n19.05\n-2.13\n54.20\n4.05\n"
-const with_line_2_fixed = "12.50\n10.95\n-2.13\n54.20\n4.05\n"
-const fix_line_2 = "79.57 receipts.txt --fix 2 --save fixed.txt"
-
-// Whatever the scene does, the original has to be left as it was.
-fn with_column_to_fix(scene: fn()) {
-  scenarios.run(main, autostart: false, files: [("receipts.txt", off_by_8_10)], () => {
-    scene()
-    expect read_file("receipts.txt") == off_by_8_10
-  })
-}
-
 test "--fix saves a copy that adds up, and a later copy replaces it" with scenarios {
-  with_column_to_fix(() => {
+  with_tool(() => {
     expect run_command(fix_line_2)
       == CommandResult { stdout: "Saved fixed.txt with line 2: 19.05 -> 10.95 (swapped pair)\n" }
     expect read_file("fixed.txt") == with_line_2_fixed
@@ -397,7 +435,7 @@ test "--fix saves a copy that adds up, and a later copy replaces it" with scenar
 }
 
 test "--fix strikes out a repeat from standard input with --wide" with scenarios {
-  with_column_to_fix(() => {
+  with_tool(() => {
     input = "47.36\r\n12.5\r\n\r\n(3.17)\r\n +47.36\r\n"
     expect run_command("56.69 --fix 5 --save fixed.txt", input: input).exit_code == 1
     expect run_command("56.69 --wide --fix 5 --save fixed.txt", input: input)
@@ -407,7 +445,7 @@ test "--fix strikes out a repeat from standard input with --wide" with scenarios
 }
 
 test "OUT is printed as it was given, and --pairs makes no difference" with scenarios {
-  with_column_to_fix(() => {
+  with_tool(() => {
     for out in ["./fixed.txt", ".//./fixed.txt", "März 2027.txt"] {
       expect run_command("79.57 receipts.txt --pairs 0 --fix 2 --save '{out}'")
         == CommandResult { stdout: "Saved {out} with line 2: 19.05 -> 10.95 (swapped pair)\n" }
@@ -416,7 +454,7 @@ test "OUT is printed as it was given, and --pairs makes no difference" with scen
 }
 
 test "a line that no single slip fits leaves OUT as it was" with scenarios {
-  with_column_to_fix(() => {
+  with_tool(() => {
     write_file("fixed.txt", "old")
     for (total, line) in [("79.57", 3), ("79.57", 6), ("79.57", 0), ("79.57", -1), ("87.67", 2)] {
       expect run_command("{total} receipts.txt --fix {line} --save fixed.txt")
@@ -428,7 +466,7 @@ test "a line that no single slip fits leaves OUT as it was" with scenarios {
 }
 
 test "--fix and --save need each other" with scenarios {
-  with_column_to_fix(() => {
+  with_tool(() => {
     for option in ["--fix 2", "--save fixed.txt"] {
       result = run_command("79.57 receipts.txt {option}")
       expect result.exit_code == 2 and result.stdout == ""
@@ -440,10 +478,10 @@ test "--fix and --save need each other" with scenarios {
 }
 
 test "nothing is saved from bad input, or in a folder that isn't there" with scenarios {
-  with_column_to_fix(() => {
+  with_tool(() => {
     expect run_command("79.57 missing --fix 2 --save fixed.txt")
       == refusal("\"missing\": no such file or folder")
-    expect run_command("79.57 --fix 2 --save fixed.txt", input: off_by_8_10 + "rent")
+    expect run_command("79.57 --fix 2 --save fixed.txt", input: receipts + "rent")
       == refusal("line 6: expected one amount, such as 1,204.50 or -8.10")
     expect run_command("79.57 receipts.txt --fix 2 --save nowhere/fixed.txt")
       == refusal("can't save the copy: \"nowhere/fixed.txt\": no such file or folder")
@@ -452,26 +490,24 @@ test "nothing is saved from bad input, or in a folder that isn't there" with sce
 }
 
 test "the column's own file is never replaced, though a copy of it may be" with scenarios {
-  with_column_to_fix(() => {
+  with_tool(() => {
     for out in ["receipts.txt", "./receipts.txt"] {
-      expect run_command("79.57 receipts.txt --fix 2 --save {out}") == refusal(
-        "can't save the copy: \"{out}\" is the column's own file, which is never changed"
-      )
+      expect run_command("79.57 receipts.txt --fix 2 --save {out}") == own_file_refusal(out)
     }
 
-    expect run_command("79.57 --fix 2 --save receipts.txt", input: off_by_8_10)
-      == already_there("receipts.txt")
+    expect run_command("79.57 --fix 2 --save receipts.txt", input: receipts)
+      == already_there_refusal("receipts.txt")
 
-    write_file("fixed.txt", off_by_8_10)
+    write_file("fixed.txt", receipts)
     expect run_command(fix_line_2).exit_code == 0
     expect read_file("fixed.txt") == with_line_2_fixed
-    expect run_command("79.57 --fix 5 --save fixed.txt", input: off_by_8_10)
-      == already_there("fixed.txt")
+    expect run_command("79.57 --fix 5 --save fixed.txt", input: receipts)
+      == already_there_refusal("fixed.txt")
   })
 }
 
 test "a full disk leaves OUT as it was" with scenarios {
-  with_column_to_fix(() => {
+  with_tool(() => {
     write_file("fixed.txt", "old")
     scenarios.main_host().edit_disk(disk => { disk.free_bytes = 10 })
     expect run_command(fix_line_2)
@@ -482,7 +518,7 @@ test "a full disk leaves OUT as it was" with scenarios {
 
 test "a sync that fails exits with 2 before OUT is replaced, and with 101 after" with scenarios {
   (good_syncs, exit_code, left) = each((0, 2, "old"), (1, 101, with_line_2_fixed))
-  with_column_to_fix(() => {
+  with_tool(() => {
     write_file("fixed.txt", "old")
     scenarios.main_host().edit_disk(disk => { disk.syncs_before_failure = good_syncs })
     result = run_command(fix_line_2)
@@ -493,7 +529,7 @@ test "a sync that fails exits with 2 before OUT is replaced, and with 101 after"
 
 test "a kill, a power cut or a failing disk never leaves OUT half written" with scenarios {
   is_replacing = each(false, true)
-  with_column_to_fix(() => {
+  with_tool(() => {
     if is_replacing { write_file("fixed.txt", "old") }
     scenarios.check_all_or_nothing(fix_line_2)
   })
@@ -501,7 +537,7 @@ test "a kill, a power cut or a failing disk never leaves OUT half written" with 
 
 test "nor is a new OUT from standard input" with scenarios {
   with_tool(() => {
-    scenarios.check_all_or_nothing("79.57 --fix 2 --save fixed.txt", input: off_by_8_10)
+    scenarios.check_all_or_nothing("79.57 --fix 2 --save fixed.txt", input: receipts)
   })
 }
 
@@ -511,23 +547,16 @@ test "of two runs that save standard input to one name at once, the second is re
     scenarios.check_concurrent(
       "79.57 --fix 2 --save fixed.txt",
       "79.57 --fix 5 --save fixed.txt",
-      first_input: off_by_8_10,
-      second_input: off_by_8_10,
+      first_input: receipts,
+      second_input: receipts,
     )
   })
 }
 
 test "two runs that save to one name at once leave one of their copies" with scenarios {
-  with_column_to_fix(() => {
+  with_tool(() => {
     scenarios.check_concurrent(fix_line_2, "79.57 receipts.txt --fix 5 --save fixed.txt")
   })
-}
-
-fn already_there(out: Str) -> CommandResult {
-  refusal(
-    "can't save the copy: \"{out}\" is already there, and is only replaced if FILE is an ordinary"
-      + " file. Choose a new name"
-  )
 }
 
 test "a ledger isn't replaced by the column that was cut from it" with scenarios {
@@ -535,16 +564,16 @@ test "a ledger isn't replaced by the column that was cut from it" with scenarios
     ledger = "Rent,12.50\nFuel,19.05\n"
     write_file("ledger.csv", ledger)
     expect run_command("23.45 --fix 2 --save ledger.csv", input: "12.50\n19.05\n")
-      == already_there("ledger.csv")
+      == already_there_refusal("ledger.csv")
     expect read_file("ledger.csv") == ledger
   })
 }
 
 test "part of a file can be fixed under a new name, but not in that file" with scenarios {
-  with_column_to_fix(() => {
+  with_tool(() => {
     tail = "19.05\n-2.13\n54.20\n4.05\n"
     expect run_command("67.07 --fix 1 --save receipts.txt", input: tail)
-      == already_there("receipts.txt")
+      == already_there_refusal("receipts.txt")
     expect run_command("87.67 receipts.txt")
       == CommandResult { stdout: "The total of 5 amounts is 87.67, as expected.\n" }
     expect run_command("67.07 --fix 1 --save fixed.txt", input: tail)
@@ -554,35 +583,18 @@ test "part of a file can be fixed under a new name, but not in that file" with s
   })
 }
 
-const max_file_operations = 40
-
-// Runs the command, while another program acts just before one of its file operations, or not at
-// all. The test is run for each of them. Returns the result, and whether that program acted.
-fn run_beside(command: Str, input: Str, other_program: concurrent fn()) -> (CommandResult, Bool) {
-  operation = each(1..=max_file_operations)
-  (result, acted) = sim.pause_at_file_operation(
-    operation,
-    1m,
-    () => run_command(command, input: input),
-    _ => other_program(),
-  )
-
-  if operation == max_file_operations { expect acted is none }
-  (result, acted is not none)
-}
-
 test "standard input replaces no file, whatever it holds" (held: List<u8>) with scenarios {
   with_tool(() => {
     write_file("fixed.txt", held)
-    expect run_command("79.57 --fix 2 --save fixed.txt", input: off_by_8_10)
-      == already_there("fixed.txt")
+    expect run_command("79.57 --fix 2 --save fixed.txt", input: receipts)
+      == already_there_refusal("fixed.txt")
     expect scenarios.read_file_bytes("fixed.txt") == held
   })
 }
 
 test "nor one that another program makes during the run" with scenarios {
   with_tool(() => {
-    (result, _) = run_beside("79.57 --fix 2 --save fixed.txt", off_by_8_10, () => {
+    (result, _) = run_beside("79.57 --fix 2 --save fixed.txt", receipts, () => {
       if read_file("fixed.txt") is none {
         write_file("fixed.txt", "theirs")
         write_file("was_first", "")
@@ -592,28 +604,24 @@ test "nor one that another program makes during the run" with scenarios {
     if read_file("was_first") is none {
       expect result.exit_code == 0 and read_file("fixed.txt") == with_line_2_fixed
     } else {
-      expect read_file("fixed.txt") == "theirs" and result == already_there("fixed.txt")
+      expect read_file("fixed.txt") == "theirs" and result == already_there_refusal("fixed.txt")
     }
   })
 }
 
-fn is_original(out: Str) -> CommandResult {
-  refusal("can't save the copy: \"{out}\" is the column's own file, which is never changed")
-}
-
 // Their version still has a slip on line 2, whichever version the run reads.
-const saved_by_another = off_by_8_10 + "0.00\n"
+const saved_by_another = receipts + "0.00\n"
 
 test "FILE isn't replaced after another program has saved it during the run" with scenarios {
   with_tool(() => {
-    write_file("big.txt", off_by_8_10)
+    write_file("big.txt", receipts)
     write_file("new.txt", saved_by_another)
     (result, has_saved) = run_beside("79.57 big.txt --fix 2 --save big.txt", "", () => {
       io.rename("new.txt", "big.txt")
     })
 
-    expect result == is_original("big.txt")
-    expect read_file("big.txt") == if has_saved { saved_by_another } else { off_by_8_10 }
+    expect result == own_file_refusal("big.txt")
+    expect read_file("big.txt") == if has_saved { saved_by_another } else { receipts }
   })
 }
 
@@ -635,16 +643,6 @@ fn meddle(how: Meddling, name: Path) {
   }
 }
 
-// Makes the file `column`, which each of `column_names` leads to.
-fn with_linked_column(scene: fn()) {
-  scenarios.run(main, autostart: false, files: [("column", off_by_8_10)], () => {
-    scenarios.main_host().edit_disk(disk => { disk.ignores_case = true })
-    file_details.make_symlink("column", "link")
-    file_details.make_symlink(".", "folder")
-    scene()
-  })
-}
-
 const column_names: List<Text> = ["column", "COLUMN", "link", "folder/column"]
 
 test "whatever another program does to FILE, and whenever, no name for it is saved to"
@@ -652,12 +650,13 @@ test "whatever another program does to FILE, and whenever, no name for it is sav
   file = column_names[each(0..column_names.size)]
   out = column_names[each(0..column_names.size)]
   how = each(Meddling.all)
-  with_linked_column(() => {
+  with_tool(() => {
+    make_linked_column()
     (result, has_acted) =
       run_beside("79.57 {file} --fix 2 --save {out}", "", () => meddle(how, "column"))
     expect result.exit_code == 2 and result.stdout == ""
     left: Text? = if not has_acted {
-      off_by_8_10
+      receipts
     } else if how is :move_aside {
       none
     } else {
@@ -670,10 +669,11 @@ test "whatever another program does to FILE, and whenever, no name for it is sav
 
 test "nor is a link that's both FILE and OUT, if another program saves in its place"
     with scenarios {
-  with_linked_column(() => {
+  with_tool(() => {
+    make_linked_column()
     (result, has_acted) =
       run_beside("79.57 link --fix 2 --save link", "", () => meddle(:rename_over, "link"))
-    expect result == is_original("link") and read_file("column") == off_by_8_10
+    expect result == own_file_refusal("link") and read_file("column") == receipts
     if has_acted { expect read_file("link") == saved_by_another }
   })
 }
@@ -681,7 +681,8 @@ test "nor is a link that's both FILE and OUT, if another program saves in its pl
 test "but another OUT is still saved, if FILE was there to be read" with scenarios {
   how = each(Meddling.all)
   file = each("column", "link")
-  with_linked_column(() => {
+  with_tool(() => {
+    make_linked_column()
     if each(false, true) { write_file("fixed.txt", "old") }
     (result, _) =
       run_beside("79.57 {file} --fix 2 --save fixed.txt", "", () => meddle(how, "column"))
@@ -694,7 +695,7 @@ test "but another OUT is still saved, if FILE was there to be read" with scenari
 fn mode_of(name: Str) -> Int? { file_details.metadata("./{name}", follow: true)?.mode }
 
 test "the copy of a private column is private" with scenarios {
-  with_column_to_fix(() => {
+  with_tool(() => {
     file_details.chmod("receipts.txt", 0o600)
     expect run_command(fix_line_2).exit_code == 0
     expect mode_of("fixed.txt") == 0o600
@@ -704,12 +705,13 @@ test "the copy of a private column is private" with scenarios {
 test "a new copy is only shared if both FILE's group and others may read it" with scenarios {
   mode = 0o600 + each(0..=0o77)
   (umask, shared_mode) = each((0o022, 0o644), (0o007, 0o660))
-  with_linked_column(() => {
+  with_tool(() => {
+    make_linked_column()
     scenarios.main_host().edit_disk(disk => { disk.default_umask = umask })
     file_details.chmod("column", mode)
     file_details.make_symlink("linked", "to-linked")
     for arguments in ["column --save new", "link --save to-linked", "--save piped"] {
-      expect run_command("79.57 --fix 2 {arguments}", input: off_by_8_10).exit_code == 0
+      expect run_command("79.57 --fix 2 {arguments}", input: receipts).exit_code == 0
     }
 
     is_shared = mode / 8 % 8 >= 4 and mode % 8 >= 4
@@ -723,7 +725,7 @@ test "a new copy is only shared if both FILE's group and others may read it" wit
 
 test "an OUT that's replaced keeps its mode" with scenarios {
   mode = each(0o600, 0o640, 0o666)
-  with_column_to_fix(() => {
+  with_tool(() => {
     file_details.chmod("receipts.txt", each(0o600, 0o644))
     write_file("fixed.txt", "old")
     file_details.chmod("fixed.txt", mode)
@@ -739,21 +741,21 @@ fn expect_only_private_files() {
 }
 
 test "a private column never has a file that others can open, even for a moment" with scenarios {
-  file = each("column", "-")
-  scenarios.run(main, autostart: false, () => {
-    io.save_private("column", off_by_8_10)
+  file = each("receipts.txt", "-")
+  with_tool(() => {
+    file_details.chmod("receipts.txt", 0o600)
     (result, _) =
-      run_beside("79.57 {file} --fix 2 --save out", off_by_8_10, () => expect_only_private_files())
+      run_beside("79.57 {file} --fix 2 --save out", receipts, () => expect_only_private_files())
     expect result.exit_code == 0
     expect_only_private_files()
   })
 }
 
 test "nor if a private OUT is removed during the run" with scenarios {
-  scenarios.run(main, autostart: false, () => {
-    io.save_private("column", off_by_8_10)
+  with_tool(() => {
+    file_details.chmod("receipts.txt", 0o600)
     io.save_private("out", "old")
-    (result, _) = run_beside("79.57 column --fix 2 --save out", "", () => io.remove("out"))
+    (result, _) = run_beside("79.57 receipts.txt --fix 2 --save out", "", () => io.remove("out"))
     expect result.exit_code == 0
     expect_only_private_files()
   })
