@@ -13,13 +13,13 @@ test "the amount is replaced by its correction, as the report prints it" {
   expect copy_of("47.36\n47.36\n", "47.36", 2, is_wide: true) == "47.36\n0.00\n"
 }
 
-test "a byte-order mark, spaces and line endings are kept" {
+test "a copy keeps the byte-order mark, spaces and line endings" {
   before = each("", "\u{feff}") + each("", " \t")
   after = each("", " ", "\r", "\r\n", "\u{c} \r\r\n\n \n")
   expect copy_of("{before}19.05{after}", "10.95", 1) == "{before}10.95{after}"
 }
 
-test "a correction may have sixteen digits, but no more" {
+test "a copy's correction may have sixteen digits, but no more" {
   (sign, other) = each(("", "-"), ("-", ""))
   expect copy_of(
     "{sign}12000000000000\n{other}50000000000000\n",
@@ -33,7 +33,7 @@ test "a correction may have sixteen digits, but no more" {
   }
 }
 
-test "a zero in front of the point isn't one of the sixteen" {
+test "a zero in front of the point isn't one of a correction's sixteen digits" {
   expect copy_of(".2134567890123456", ".1234567890123456", 1) == "0.1234567890123456"
 }
 
@@ -43,7 +43,7 @@ test "there's no copy for a line that has no slip, is blank or isn't there" {
   expect copy_of("", "23.45", line) is none
 }
 
-test "nor for a right total, a pair, or a kind of slip that isn't being tried" {
+test "there's no copy for a right total, a pair, or a kind of slip that isn't being tried" {
   expect copy_of("11.00\n0\n", "11", each(1, 2), is_wide: true) is none
   expect copy_of("19.05\n", "-10.95", 1) is none
   expect copy_of("47.36\n47.36\n", "47.36", 2) is none

@@ -21,7 +21,7 @@ test "a dropped digit's gap closes from the left, or after the point from the ri
   expect names(12_34, 13_40).is_empty()
 }
 
-test "the sign is kept, though a typed zero may have had either" {
+test "a missed key keeps the sign, though a typed zero may have had either" {
   expect names(-12_34, -12_84) == ["wrong digit"]
   expect names(-12_34, each(12_84, 2_34)).is_empty()
   expect names(each(5_00, -5_00), 0) == ["wrong digit", "dropped digit"]
@@ -50,14 +50,14 @@ test "missed keys are the model's" (right: Sample, decimals: Decimals) {
   expect_model_names(right.value(), decimals)
 }
 
-test "so they are for any digits and decimal places, and for seventeen digits" (
+test "missed keys are the model's for any digits and decimal places, and for seventeen digits" (
   right: AnySample,
   decimals: AnyDecimals,
 ) {
   expect_model_names(each(right.value(), right.value() * 10 + 7), decimals)
 }
 
-test "and between any two amounts up to 12.00" {
+test "missed keys are the model's between any two amounts up to 12.00" {
   for right in 0..=12_00 {
     ways = model.missed_keys(right, 2)
     for typed in 0..=12_00 {

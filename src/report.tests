@@ -95,7 +95,7 @@ test "slips among any digits and decimal places get just the model's suggestions
     == model_suggestions(typed, right.sum(), decimals)
 }
 
-test "so do two slips in an amount of up to sixteen digits" (
+test "two slips in an amount of up to sixteen digits get just the model's suggestions" (
   sample: AnySample,
   plants: (Plant, Plant),
   decimals: AnyDecimals,
@@ -127,7 +127,7 @@ test "a slip is found wherever it turns a long amount into one of at most sixtee
   }
 }
 
-test "two slips in one amount" {
+test "two slips in one amount are listed as two steps on one line" {
   expect suggestions([19_05], -10_95, 2)
     == ["  line 1: 19.05 -> 10.95 (swapped pair) -> -10.95 (reversed sign)"]
 }
@@ -274,12 +274,16 @@ fn expect_wide_suggestions(typed: [Int], expected: Int, decimals: Int) {
   }
 }
 
-test "a wide search for planted slips" (samples: Samples, plants: WidePlants, decimals: Decimals) {
+test "a wide search for planted slips gets the model's suggestions, and loses none" (
+  samples: Samples,
+  plants: WidePlants,
+  decimals: Decimals,
+) {
   right = samples.map(sample => sample.value(max_size: 15))
   expect_wide_suggestions(mistyped_widely(right, plants, decimals), right.sum(), decimals)
 }
 
-test "a wide search among any digits and decimal places" (
+test "a wide search gets the model's suggestions for any digits and decimal places" (
   samples: AnySamples,
   plants: WidePlants,
   decimals: AnyDecimals,

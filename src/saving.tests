@@ -25,13 +25,13 @@ test "whichever calls to the disk fail, OUT is as it was, or is whole and said t
   expect Fs.files.get("out") == "10.95".bytes
 }
 
-test "a device isn't written to" {
+test "a copy isn't written to a device" {
   Fs.files["/dev/tape"] = []
   expect save_copy(each_original(), "/dev/tape", "10.95") fails io.Error { reason: :invalid, .. }
   expect Fs.files.get("/dev/tape") == "".bytes
 }
 
-test "nor is a file made among the devices" {
+test "a copy isn't saved as a new file among the devices" {
   Fs.files["/dev/tape"] = []
   expect save_copy(each_original(), "/dev/nul", "10.95") fails io.Error { reason: :invalid, .. }
   expect Fs.files.get("/dev/nul") is none

@@ -17,7 +17,7 @@ fn model_corrections_of(typed: Int, decimals: Int) -> List<(Int, Text)> {
     .sorted()
 }
 
-test "each kind of slip, worked by hand" {
+test "each basic kind of slip is undone, in examples worked by hand" {
   expect corrections_of(19_05).has((10_95, "swapped pair"))
   expect corrections_of(5_25).has((50_25, "swapped pair"))
   expect corrections_of(-1250_00).has((-12_50, "shifted point"))
@@ -28,7 +28,7 @@ test "each kind of slip, worked by hand" {
   expect corrections_of(0).is_empty()
 }
 
-test "the corrections are the model's" (typed: Sample, decimals: Decimals) {
+test "an amount's corrections are the model's" (typed: Sample, decimals: Decimals) {
   expect corrections_of(typed.value(), decimals) == model_corrections_of(typed.value(), decimals)
 }
 
@@ -66,11 +66,14 @@ test "the remainders never rule out a slip that fits" (sample: Sample, decimals:
   expect_model_kinds(sample.value(), decimals)
 }
 
-test "nor do they for any digits and decimal places" (sample: AnySample, decimals: AnyDecimals) {
+test "the remainders rule out no slip that fits, for any digits and decimal places" (
+  sample: AnySample,
+  decimals: AnyDecimals,
+) {
   expect_model_kinds(sample.value(), decimals)
 }
 
-test "each digit, doubled at each place, on either side of the point" {
+test "the remainders allow each digit doubled at each place, on either side of the point" {
   filler = 3_847_261_509_384_726
   unit = 10.pow(each(0..15))
   typed = filler / (100 * unit) * (100 * unit) + 11 * each(0..=9) * unit + filler % unit

@@ -31,7 +31,7 @@ test "a kill, a power cut or a failing disk never leaves OUT half written" with 
   })
 }
 
-test "nor is a new OUT from standard input" with scenarios {
+test "a new OUT from standard input is never left half written" with scenarios {
   with_tool(() => {
     scenarios.check_all_or_nothing("79.57 --fix 2 --save fixed.txt", input: receipts)
   })

@@ -95,7 +95,7 @@ test "a correction of over 16 digits is listed, but not saved" with scenarios {
   })
 }
 
-test "one of just 16 digits is saved, and read back" with scenarios {
+test "a correction of just 16 digits is saved, and read back" with scenarios {
   with_tool(() => {
     expect run_command("52.60 --fix 1 --save fixed.txt", input: "5.25\n0.10000000000000\n")
       == CommandResult {

@@ -65,7 +65,7 @@ test "a private column never has a file that others can open, even for a moment"
   })
 }
 
-test "nor if a private OUT is removed during the run" with scenarios {
+test "a copy stays private if a private OUT is removed during the run" with scenarios {
   with_tool(() => {
     file_details.chmod("receipts.txt", 0o600)
     io.save_private("out", "old")

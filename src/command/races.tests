@@ -47,7 +47,8 @@ test "two runs that save to one name at once leave one of their copies" with sce
   })
 }
 
-test "nor one that another program makes during the run" with scenarios {
+test "standard input doesn't replace a file that another program makes during the run"
+    with scenarios {
   with_tool(() => {
     (result, _) = run_beside("79.57 --fix 2 --save fixed.txt", receipts, () => {
       if read_file("fixed.txt") is none {
@@ -99,7 +100,7 @@ test "whatever another program does to FILE, and whenever, no name for it is sav
   })
 }
 
-test "nor is a link that's both FILE and OUT, if another program saves in its place"
+test "a link that's both FILE and OUT isn't replaced, if another program saves in its place"
     with scenarios {
   with_tool(() => {
     make_linked_column()
@@ -110,7 +111,7 @@ test "nor is a link that's both FILE and OUT, if another program saves in its pl
   })
 }
 
-test "but another OUT is still saved, if FILE was there to be read" with scenarios {
+test "a copy is still saved under another name while another program saves FILE" with scenarios {
   how = each(Meddling.all)
   file = each("column", "link")
   with_tool(() => {

@@ -7,7 +7,7 @@ import ../model { AnySample }
 // One line of a column that was exported or pasted, where amounts are often lined up by spaces.
 data Row { sample: AnySample, indent: u8, has_cr: Bool, after_blank: Bool }
 
-test "a column that's right, from a file or standard input" with scenarios {
+test "a column that's right gets only the summary, from a file or standard input" with scenarios {
   with_tool(() => {
     write_file("short.txt", short_column)
     right = CommandResult { stdout: "The total of 3 amounts is 271.55, as expected.\n" }
@@ -82,7 +82,7 @@ test "an amount whose decimal places leave no room for another is named" with sc
   })
 }
 
-test "the file of amounts is left as it was" with scenarios {
+test "a report leaves the file of amounts as it was" with scenarios {
   with_tool(() => {
     _ = run_command("79.57 receipts.txt")
     expect read_file("receipts.txt") == receipts

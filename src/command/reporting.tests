@@ -2,7 +2,7 @@
 import server/scenarios { CommandResult, run_command, start_command, write_file }
 import ../main { short_column, with_tool }
 
-test "a column that's off by 8.10" with scenarios {
+test "a column that's off by 8.10 gets each single slip, with all of its kinds" with scenarios {
   with_tool(() => {
     expect run_command("276.50", input: short_column + "9.00\n4.05\n") == CommandResult {
       stdout: """
@@ -20,7 +20,7 @@ test "a column that's off by 8.10" with scenarios {
   })
 }
 
-test "a difference that takes two slips" with scenarios {
+test "a difference that takes two slips gets a pair" with scenarios {
   with_tool(() => {
     write_file("short.txt", short_column)
     expect run_command("238.45 short.txt") == CommandResult {
@@ -37,7 +37,7 @@ test "a difference that takes two slips" with scenarios {
   })
 }
 
-test "a difference that nothing explains" with scenarios {
+test "a difference that nothing explains exits with 1" with scenarios {
   with_tool(() => {
     write_file("short.txt", short_column)
     expect run_command("1,000 short.txt") == CommandResult {
