@@ -37,6 +37,14 @@ test "--fix strikes out a repeat from standard input with --wide" with scenarios
   })
 }
 
+test "a correction is saved with all of the column's decimal places" with scenarios {
+  with_tool(() => {
+    expect run_command("13.34 --fix 1 --save fixed.txt", input: "1.234\n1\n")
+      == CommandResult { stdout: "Saved fixed.txt with line 1: 1.234 -> 12.340 (shifted point)\n" }
+    expect read_file("fixed.txt") == "12.340\n1\n"
+  })
+}
+
 test "OUT is printed as it was given, and --pairs makes no difference" with scenarios {
   with_tool(() => {
     for out in ["./fixed.txt", ".//./fixed.txt", "März 2027.txt"] {
@@ -55,6 +63,14 @@ test "a line that no single slip fits leaves OUT as it was" with scenarios {
     }
 
     expect read_file("fixed.txt") == "old"
+  })
+}
+
+test "--fix 0 names a line that isn't there, and makes no file" with scenarios {
+  with_tool(() => {
+    expect run_command("79.57 receipts.txt --fix 0 --save fixed.txt")
+      == CommandResult { exit_code: 1, stderr: "slipped: no single slip fits line 0\n" }
+    expect read_file("fixed.txt") is none
   })
 }
 

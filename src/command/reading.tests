@@ -46,6 +46,38 @@ test "extra decimal places aren't rounded away" with scenarios {
   })
 }
 
+test "a total with three decimal places has the column searched to three" with scenarios {
+  with_tool(() => {
+    expect run_command("0.500", input: "1.25\n3.75\n") == CommandResult {
+      stdout: """
+        The total of 2 amounts is 5.000, which is 4.500 more than the expected 0.500.
+
+        No single slip would explain it.
+
+        1 pair of slips would explain it:
+          line 1: 1.250 -> 0.125 (shifted point) and line 2: 3.750 -> 0.375 (shifted point)
+
+        """,
+    }
+  })
+}
+
+test "a spreadsheet's export is read, with credits in parentheses" with scenarios {
+  with_tool(() => {
+    expect run_command("'(8.10)' -", input: "\u{feff}4.4\r\n\r\n (122.50)\r\n") == CommandResult {
+      stdout: """
+        The total of 2 amounts is -118.10, which is 110.00 less than the expected -8.10.
+
+        1 single slip would explain it:
+          line 3: -122.50 -> -12.50 (doubled digit)
+
+        No pair of slips would explain it.
+
+        """,
+    }
+  })
+}
+
 test "a total can be larger than 64 bits" with scenarios {
   with_tool(() => {
     result = run_command("0", input: "99999999999999.99\n".repeat(1000))
@@ -59,6 +91,8 @@ test "bad input is refused, with its line" with scenarios {
     not_an_amount = "expected one amount, such as 1,204.50 or -8.10"
     too_long = "an amount can have at most 16 digits, including its decimal places"
     expect run_command("1", input: "1\n\nrent\n") == refusal("line 3: {not_an_amount}")
+    expect run_command("31.55", input: "19.05\n\n12,50\n")
+      == refusal("line 3: a comma can only separate thousands, as in 1,204.50")
     expect run_command("1", input: "0.001\n999999999999999\n") == refusal("line 2: {too_long}")
     expect run_command("receipts.txt") == refusal("the expected total: {not_an_amount}")
     expect run_command("100000000000000 receipts.txt") == refusal("the expected total: {too_long}")

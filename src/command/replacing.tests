@@ -10,6 +10,7 @@ test "the column's own file is never replaced, though a copy of it may be" with 
       expect run_command("79.57 receipts.txt --fix 2 --save {out}") == own_file_refusal(out)
     }
 
+    expect read_file("fixed.txt") is none
     expect run_command("79.57 --fix 2 --save receipts.txt", input: receipts)
       == already_there_refusal("receipts.txt")
 

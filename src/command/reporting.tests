@@ -2,6 +2,25 @@
 import server/scenarios { CommandResult, run_command, start_command, write_file }
 import ../main { short_column, with_tool }
 
+test "README.md's column gets its single slips, and then its pairs" with scenarios {
+  with_tool(() => {
+    expect run_command("79.57 receipts.txt") == CommandResult {
+      stdout: """
+        The total of 5 amounts is 87.67, which is 8.10 more than the expected 79.57.
+
+        2 single slips would explain it:
+          line 2: 19.05 -> 10.95 (swapped pair)
+          line 5: 4.05 -> -4.05 (reversed sign)
+
+        2 pairs of slips would explain it:
+          line 3: -2.13 -> -1.23 (swapped pair) -> -10.23 (swapped pair)
+          line 3: -2.13 -> -1.23 (swapped pair) and line 4: 54.20 -> 45.20 (swapped pair)
+
+        """,
+    }
+  })
+}
+
 test "a column that's off by 8.10 gets each single slip, with all of its kinds" with scenarios {
   with_tool(() => {
     expect run_command("276.50", input: short_column + "9.00\n4.05\n") == CommandResult {
