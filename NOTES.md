@@ -18,31 +18,22 @@
 10. A new copy of a private column is private, even while it's being written.
 
 ## Other rules
-- Blank lines are skipped, but counted in line numbers. Any other line that isn't one amount stops
-  the run, including a heading, a currency sign or a decimal comma such as 12,50.
-- A column has two decimal places, or as many as its longest amount or its total has. So 1.234 typed
-  for 12.34 is found, and the whole column is then searched and printed to three places.
-- The 16 digits include those decimal places. The column's own total may be larger, and so may a
-  single slip's correction in a report. Both corrections of a pair have to fit in them, even in
-  one amount. Zeros in front don't count, so 0.1234567890123456 fits.
-- If one amount's decimal places would take another past 16 digits, the run stops, and names both.
 - A swap may involve a zero in front of an amount, so 5.25 may be a slip for 50.25 (typed as 05.25),
   and 10.25 for 1.25 (read as 01.25).
 - A dropped first digit may leave zeros in front, so 5.25 may be a slip for 1,005.25 (typed as
   005.25). A wrong digit can't, since both amounts have to print with equally many digits.
-- A credit is never a wrong digit for zero. So `--wide` lists 5.00 -> 0.00 and 0.00 -> -5.00 as wrong
-  digits, but not -5.00 -> 0.00. A credit can still be a repeat.
+- A credit is never a wrong digit for zero. So `--wide` lists 5.00 -> 0.00 and 0.00 -> -5.00 as
+  wrong digits, but not -5.00 -> 0.00. A credit can still be a repeat.
 - A correction that several kinds of slip would explain is listed once, with all of their names.
-- Both slips of a pair can be in one amount, unless one slip of a kind that's being tried would put
-  it right. Of several ways to make the two, only the one with the smallest first step is shown.
-- Single slips are in line order, except that those that only a wrong or dropped digit explains
-  follow the rest. Pairs in one amount come next, and then pairs on two lines, in order of their
-  first line, its corrected amount (zero for a repeat) and their second line. The order within each
-  group says nothing about which is likelier.
-- If the total is right, nothing is suggested, even with `--wide`, though two slips might cancel out.
+- Of several ways to make two slips in one amount, only the one with the smallest first step is
+  shown.
+- Single slips are in line order, and so are those that `--wide` puts after the rest. Pairs in one
+  amount come next, and then pairs on two lines, in order of their first line, its corrected amount
+  (zero for a repeat) and their second line. The order within a group says nothing about which is
+  likelier.
 - `--fix 0` or a negative LINE is a line that isn't there, and exits with 1.
-- If OUT is a symbolic link, the copy goes where it leads, so a link to nothing counts as a new name.
-  OUT can't be `-`, a pipe, or a device other than /dev/null.
+- If OUT is a symbolic link, the copy goes where it leads, so a link to nothing counts as a new
+  name. OUT can't be `-`, a pipe, or a device other than /dev/null.
 - A FILE that's a link to standard input's file, as /dev/stdin is, counts as standard input. So does
   a link to a file with no name, as after `/dev/fd/3 3<<< …`.
 - If FILE is moved or removed during the run, a new OUT with the same last name is refused as the
