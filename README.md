@@ -157,7 +157,7 @@ is (src/repeats.stet) and what a written amount means (src/notation.stet).
   just the kinds that it could be, and is printed with the right line number and amounts.
 - A report that finishes leaves out no single slip that fits, and no pair is printed before them.
 - Without `--pairs`, it leaves out no pair that fits, within the limits above, and adding `--wide`
-  loses no correction. An amount that one slip puts right is listed with one, and not with two.
+  loses no correction. The exception is two slips in an amount that one would put right.
 - A repeat names the first earlier line of its value that the suggestion leaves alone, so a copy of
   that receipt always remains.
 - Once the column has been read, an exit code of 0 or 1 means that the report was finished. Of those
