@@ -65,6 +65,8 @@ proof fn copy_adds_up(column: Column, row: Int, amount: [u8]) {
 
   // The search worked on the entries, and this ties their total to the lines of the text.
   prove lines.sum(line => notation.value_of(line, column.decimals)) == column.total
+
+  // So changing that one line gives the expected total.
   prove lines.with_item_at(at, corrected).sum(line => notation.value_of(line, column.decimals))
     == column.expected
 }

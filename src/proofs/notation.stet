@@ -36,8 +36,6 @@ pub proof fn fewer_places_are_shorter(lines: [[u8]], total: [u8], most: Int, dec
   claim every line in lines { not is_too_long(line, decimals) } by {
     if is_blank(line) { blank_is_zero(line) } else { padding_grows(line, decimals, most) }
   }
-
-  padding_grows(total, decimals, most)
 }
 
 proof fn padding_grows(text: [u8], decimals: Int, most: Int) {
